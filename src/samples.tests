@@ -1,0 +1,24 @@
+// Small puzzles that were solved by hand, for the tests of several modules.
+import ./puzzle { Fact, Puzzle, Suspect }
+
+pub const ada = 0
+pub const ben = 1
+pub const cleo = 2
+pub const dev = 3
+
+pub fn guilty(about: Suspect) -> Fact { Fact { about, quality: :guilty } }
+pub fn innocent(about: Suspect) -> Fact { Fact { about, quality: :innocent } }
+pub fn lying(about: Suspect) -> Fact { Fact { about, quality: :lying } }
+pub fn truthful(about: Suspect) -> Fact { Fact { about, quality: :truthful } }
+
+// Ada did it, and is the only liar.
+pub fn settled_puzzle() -> Puzzle {
+  Puzzle {
+    statements: [
+      :plain(guilty(ben)),
+      :joined(lying(ada), :both, innocent(ben)),
+      :joined(truthful(ben), :if_then, guilty(ada)),
+    ],
+    liar_count: 1,
+  }
+}
