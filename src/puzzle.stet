@@ -92,6 +92,8 @@ pub data Puzzle { statements: List<Statement>, liar_count: LiarCount }
 
 pub fn Puzzle.size(self) -> SuspectCount { @statements.size }
 
+pub fn Puzzle.suspects(self) -> List<Suspect> { List.filled_by(@size(), suspect => suspect) }
+
 // One thing that the reader is told.
 pub type Clue = statement(speaker: Suspect) | liar_count
 
@@ -123,4 +125,29 @@ pub fn Puzzle.allows(self, account: Account) -> Bool {
   @covers(account)
     and @agrees(:liar_count, account)
     and every speaker in 0..@size() { @agrees(:statement(speaker), account) }
+}
+
+// Returns every combination of a culprit and a set of liars that `is_wanted` accepts.
+pub fn accounts_where(is_wanted: pure fn(Account) -> Bool) -> List<Account> {
+  claim every account: Account { result.has(account) == is_wanted(account) }
+
+  var wanted = List<Account>()
+  for culprit in 0..max_suspects {
+    invariant every account: Account {
+      wanted.has(account) == (account.culprit < culprit and is_wanted(account))
+    }
+
+    for liars in 0..1 << max_suspects {
+      invariant every account: Account {
+        wanted.has(account)
+          == ((account.culprit < culprit or (account.culprit == culprit and account.liars < liars))
+            and is_wanted(account))
+      }
+
+      candidate = Account { culprit, liars }
+      if is_wanted(candidate) { wanted.push(candidate) }
+    }
+  }
+
+  wanted
 }

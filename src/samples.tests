@@ -17,8 +17,16 @@ pub fn settled_puzzle() -> Puzzle {
     statements: [
       :plain(guilty(ben)),
       :joined(lying(ada), :both, innocent(ben)),
-      :joined(truthful(ben), :if_then, guilty(ada)),
+      :joined(truthful(ben), :both, guilty(ada)),
     ],
     liar_count: 1,
+  }
+}
+
+// Ada did it, and Cleo is lying. Ada and Ben accuse each other, and either may be the other liar.
+pub fn unsettled_puzzle() -> Puzzle {
+  Puzzle {
+    statements: [:plain(lying(ben)), :plain(lying(ada)), :plain(innocent(ada))],
+    liar_count: 2,
   }
 }
