@@ -116,8 +116,14 @@ pub fn Puzzle.agrees(self, clue: Clue, account: Account) -> Bool {
 
 // Reports whether the account fits everything that the reader is told.
 pub fn Puzzle.allows(self, account: Account) -> Bool {
-  // The count of liars is exact, and it's also the count of false statements.
-  claim if result { account.liar_count() == @liar_count }
+  claim result
+    == (@covers(account)
+      and account.liar_count() == @liar_count
+      and every speaker, statement in @statements {
+        account.is_liar(speaker) == not statement.holds(account)
+      })
+
+  // The printed count is exactly the number of false statements.
   claim if result {
     @statements.count(statement => not statement.holds(account)) == @liar_count
   }
