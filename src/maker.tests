@@ -1,0 +1,52 @@
+import ./puzzle { max_suspects, min_suspects }
+import ./samples { ada, ben, cleo, guilty, innocent, lying, truthful }
+
+fn key_for(seed: Int, suspect_count: SuspectCount, liar_count: LiarCount) -> Key {
+  var rng = random.new(seed)
+  make_key(edit rng, suspect_count, liar_count)
+}
+
+test "makes a puzzle of every size, in which someone has to be lying" {
+  suspect_count = each(min_suspects..=max_suspects)
+  key = key_for(each(0..3), suspect_count, each(1..suspect_count))
+  expect key.eliminations.size == suspect_count - 1
+  expect not key.solution.suspects_found(:lying).is_empty()
+}
+
+test "every hand of forms can be filled, so that making a puzzle always ends" {
+  suspect_count = each(min_suspects..=max_suspects)
+  var rng = random.new(0), hands = Set<List<Form>>()
+  for _ in 0..1000 {
+    hands.add(deal_forms(edit rng, suspect_count).sorted_by(form => "{form}"))
+  }
+
+  for hand in hands {
+    for liar_count in 1..suspect_count {
+      expect fill_forms(edit rng, hand, liar_count).puzzle().size() == suspect_count
+    }
+  }
+}
+
+test "four suspects use a plain statement, and, or and if" {
+  statements = key_for(each(0..10), 4, 2).puzzle().statements
+  expect statements.any(statement => statement is :plain(_))
+  expect statements.any(statement => statement is :joined(_, :both, _))
+  expect statements.any(statement => statement is :joined(_, :one_or_both | :one_not_both, _))
+  expect statements.any(statement => statement is :joined(_, :if_then, _))
+}
+
+test "a year of puzzles has no repeats, and spreads the guilt around" {
+  keys = List.filled_by(52, seed => key_for(seed, 4, 2))
+  expect Set.of(keys.map(key => key.puzzle().statements)).size == 52
+  for suspect in 0..4 {
+    expect keys.count(key => key.solution.culprit == suspect) >= 6
+  }
+}
+
+test "nobody confesses, talks about their own honesty or says something empty" {
+  expect sounds_natural(:plain(innocent(ada)), ada)
+  expect not sounds_natural(:plain(each(guilty(ada), lying(ada), truthful(ada))), ada)
+  expect not sounds_natural(:joined(guilty(ben), :if_then, innocent(cleo)), ada)
+  expect not sounds_natural(:joined(guilty(ben), :one_or_both, guilty(cleo)), ada)
+  expect not sounds_natural(:joined(lying(ben), :one_or_both, truthful(ben)), ada)
+}
