@@ -1,5 +1,6 @@
 // Small puzzles that were solved by hand, for the tests of several modules.
 import ./puzzle { Fact, Puzzle, Suspect }
+import ./story { Person, Story }
 
 pub const ada = 0
 pub const ben = 1
@@ -28,5 +29,17 @@ pub fn unsettled_puzzle() -> Puzzle {
   Puzzle {
     statements: [:plain(lying(ben)), :plain(lying(ada)), :plain(innocent(ada))],
     liar_count: 2,
+  }
+}
+
+pub fn sample_story() -> Story {
+  Story {
+    people: ["Ada", "Ben", "Cleo", "Dev", "Eva", "Finn"].map(name => Person {
+      name,
+      gender: :woman,
+    }),
+    cake: "carrot cake",
+    occasion: "the boss’s birthday",
+    scene: "It’s gone.",
   }
 }
