@@ -1,0 +1,30 @@
+// One week's puzzle, with its story and its key.
+import random
+import ./key { Key }
+import ./maker { make_key }
+import ./puzzle { LiarCount, SuspectCount }
+import ./story { Story, make_story }
+
+pub type Seed = Int where it >= 0
+
+// All that's needed to make the same edition again.
+pub data Recipe { seed: Seed, suspect_count: SuspectCount, liar_count: LiarCount }
+  where liar_count < suspect_count
+
+// This is printed on both pages, so that a puzzle can't be paired with the wrong key.
+pub fn Recipe.case_number(self) -> Text { "{@seed}-{@suspect_count}-{@liar_count}" }
+
+pub data Edition { case_number: Text, story: Story, key: Key }
+
+pub fn make_edition(recipe: Recipe) -> Edition {
+  claim result.key.solution.puzzle.statements.size == recipe.suspect_count
+  claim result.key.solution.puzzle.liar_count == recipe.liar_count
+
+  // The story has its own random numbers, so that nothing in it can hint at the answer.
+  var puzzle_rng = random.stream(recipe.seed, 0), story_rng = random.stream(recipe.seed, 1)
+  Edition {
+    case_number: recipe.case_number(),
+    story: make_story(edit story_rng, recipe.suspect_count),
+    key: make_key(edit puzzle_rng, recipe.suspect_count, recipe.liar_count),
+  }
+}

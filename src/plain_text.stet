@@ -1,0 +1,41 @@
+// Writes an edition as plain text, for pasting into a column.
+import ./edition { Edition }
+import ./reasoning { reasoning }
+import ./wording
+
+// A form feed starts a new page, which keeps the key away from the puzzle in print.
+pub fn plain_text(edition: Edition) -> Text {
+  "{puzzle_text(edition)}\n\u{c}\n{key_text(edition)}\n"
+}
+
+fn puzzle_text(edition: Edition) -> Text {
+  puzzle = edition.key.puzzle()
+  speeches = puzzle.suspects().map(speaker => {
+    said = wording.speech(edition.story, speaker, puzzle.statements[speaker])
+    "{edition.story.people[speaker].name}: “{said}”"
+  })
+
+  paragraphs: List<Text> = [
+    "{wording.title} Case {edition.case_number}",
+    edition.story.opening(),
+    wording.rule(puzzle),
+    speeches.join("\n"),
+    wording.question,
+    wording.small_print(puzzle).join("\n"),
+  ]
+
+  paragraphs.join("\n\n")
+}
+
+fn key_text(edition: Edition) -> Text {
+  explained = reasoning(edition.key, edition.story)
+  var paragraphs: List<Text> = ["The key to case {edition.case_number}"]
+  for section in explained.eliminations + [explained.closing] {
+    var paragraph = "{section.heading}. {section.premise}"
+    for at, step in section.steps { paragraph.add("\n  {at + 1}. {step}") }
+    paragraphs.push(paragraph)
+  }
+
+  paragraphs.push(explained.answer.join(" "))
+  paragraphs.join("\n\n")
+}
