@@ -2,7 +2,9 @@
 import random
 import ./key { Key }
 import ./maker { make_key }
+import ./portrait { Look, make_looks }
 import ./puzzle { LiarCount, SuspectCount }
+import ./puzzle_page { puzzle_page }
 import ./story { Story, make_story }
 
 pub type Seed = Int where it >= 0
@@ -14,7 +16,7 @@ pub data Recipe { seed: Seed, suspect_count: SuspectCount, liar_count: LiarCount
 // This is printed on both pages, so that a puzzle can't be paired with the wrong key.
 pub fn Recipe.case_number(self) -> Text { "{@seed}-{@suspect_count}-{@liar_count}" }
 
-pub data Edition { case_number: Text, story: Story, key: Key }
+pub data Edition { case_number: Text, story: Story, looks: List<Look>, key: Key }
 
 pub fn make_edition(recipe: Recipe) -> Edition {
   claim result.key.solution.puzzle.statements.size == recipe.suspect_count
@@ -22,9 +24,13 @@ pub fn make_edition(recipe: Recipe) -> Edition {
 
   // The story has its own random numbers, so that nothing in it can hint at the answer.
   var puzzle_rng = random.stream(recipe.seed, 0), story_rng = random.stream(recipe.seed, 1)
+  story = make_story(edit story_rng, recipe.suspect_count)
   Edition {
     case_number: recipe.case_number(),
-    story: make_story(edit story_rng, recipe.suspect_count),
+    story,
+    looks: make_looks(edit story_rng, story.people),
     key: make_key(edit puzzle_rng, recipe.suspect_count, recipe.liar_count),
   }
 }
+
+pub fn Edition.puzzle_svg(self) -> Text { puzzle_page(@case_number, @key.puzzle(), @story, @looks) }

@@ -1,7 +1,7 @@
-// whodunit [--seed N] [--suspects N] [--liars N]
+// whodunit [--seed N] [--suspects N] [--liars N] [--out FOLDER | --text]
 import cli
 import io
-import ./edition { Recipe, Seed, make_edition }
+import ./edition { Edition, Recipe, Seed, make_edition }
 import ./plain_text { plain_text }
 import ./puzzle { LiarCount, SuspectCount }
 
@@ -10,19 +10,38 @@ data Options {
   seed: Seed?,                 // makes the same puzzle again; without it, each run makes a new one
   suspects: SuspectCount = 4,  // how many suspects there are
   liars: LiarCount = 2,        // exactly how many of them lie
-} where liars < suspects, "--liars has to be less than --suspects"
+  out: cli.File?,              // where to save the pages, if not in the current folder
+  text: Bool,                  // print the puzzle and its key as text, and save nothing
+}
+  where liars < suspects, "--liars has to be less than --suspects",
+    not text or out is none, "--text saves nothing, so it can't have --out"
 
-Options is cli.Cli
+Options is cli.Cli { out as "--out FOLDER" }
 
 // A fresh seed is short enough to type, and unlikely to come up twice in a columnist's career.
 const fresh_seeds = 1_000_000_000
+
+// A file's name has the whole recipe in it, so one week's puzzle never replaces another's.
+fn save_page(folder: Path, edition: Edition, page_name: Str, svg: Str) {
+  path: Path = "{folder}/case-{edition.case_number}-{page_name}.svg"
+  io.save(path, svg)
+  Console.print("{path}")
+}
+
+fn deliver(edition: Edition, options: Options) {
+  if options.text { return io.write_stdout(plain_text(edition)) }
+
+  folder: Path = options.out?.path() else "."
+  io.make_folders(folder)
+  save_page(folder, edition, "puzzle", edition.puzzle_svg())
+}
 
 fn main() -> u8 {
   options = cli.read<Options>("whodunit") catch e { return cli.report(e) }
   seed = options.seed else Random.below(fresh_seeds)
   edition =
     make_edition(Recipe { seed, suspect_count: options.suspects, liar_count: options.liars })
-  io.write_stdout(plain_text(edition)) catch e { return io.report(1, "whodunit: {e}") }
+  deliver(edition, options) catch e { return io.report(1, "whodunit: {e}") }
 
   0
 }

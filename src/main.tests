@@ -1,22 +1,22 @@
 // These tests run the real main on a simulated machine.
-import server/scenarios { run_command }
+import server/scenarios { CommandResult, read_file, run_command, write_file }
 
 fn with_tool(scene: fn()) { scenarios.run(main, autostart: false, scene) }
 
 const seed_1: [u8] = embed "../test/seed-1.txt"
 
 test "a seed always makes the same puzzle" with scenarios {
-  with_tool(() => { expect run_command("--seed 1").stdout.bytes == seed_1 })
+  with_tool(() => { expect run_command("--text --seed 1").stdout.bytes == seed_1 })
 }
 
 test "each run makes a new puzzle, and its case number makes it again" with scenarios {
   with_tool(() => {
-    first = run_command("--suspects 5 --liars 3").stdout
-    expect run_command("--suspects 5 --liars 3").stdout != first
+    first = run_command("--text --suspects 5 --liars 3").stdout
+    expect run_command("--text --suspects 5 --liars 3").stdout != first
 
     case_number = first.lines()[0].words().last() else panic("the title isn't blank")
     [seed, suspects, liars] = case_number.split('-').list() else panic("it has three parts")
-    expect run_command("--seed {seed} --suspects {suspects} --liars {liars}").stdout == first
+    expect run_command("--text --seed {seed} --suspects {suspects} --liars {liars}").stdout == first
   })
 }
 
@@ -28,11 +28,30 @@ test "an impossible request is refused" with scenarios {
     ("--liars 4", "--liars has to be less than --suspects"),
     ("--seed -1", "--seed"),
     ("--seed cake", "--seed"),
+    ("--text --out week", "--text saves nothing"),
   )
 
   with_tool(() => {
     result = run_command(arguments)
     expect result.exit_code == 2 and result.stdout == ""
     expect result.stderr.contains(complaint)
+  })
+}
+
+test "saves the pages, and says where" with scenarios {
+  with_tool(() => {
+    expect run_command("--seed 1 --out week/2")
+      == CommandResult { stdout: "week/2/case-1-4-2-puzzle.svg\n" }
+    page = read_file("week/2/case-1-4-2-puzzle.svg") else panic("it wasn't saved")
+    expect page.contains(">Caleb didn’t eat the cake.<")
+    expect page.contains("Exactly two of the four are lying.")
+  })
+}
+
+test "says so if it can't save" with scenarios {
+  with_tool(() => {
+    write_file("taken", "")
+    result = run_command("--out taken")
+    expect result.exit_code == 1 and result.stdout == "" and result.stderr.contains("taken")
   })
 }

@@ -2,6 +2,7 @@
 import markup
 import random { Rng }
 import ./story { Gender, Person, pick }
+import ./svg { ink }
 
 type Hair = long | bob | bun | curls | parted | quiff | cropped | bald
 type Whiskers = clean | mustache | beard
@@ -37,7 +38,6 @@ pub table Palette | strong: Str | pale: Str {
   teal            | "#1d7880"   | "#d9f1f1"
 }
 
-const ink = "#2b2230"
 const skins: List<Text> = ["#fbdcc4", "#f2c49b", "#e0a878", "#c68a5c", "#a8704a", "#8d5b3c"]
 const hair_colors: List<Text> = ["#2a211f", "#3d2a20", "#5f3a22", "#a9481f", "#d2a04a", "#b4b2b5"]
 

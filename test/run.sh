@@ -18,7 +18,7 @@ expect_text() {
   grep -qF -- "$2" "$1" || { echo "expected '$2' in $1, but got: $(cat "$1")"; exit 1; }
 }
 
-expect_exit 0 "$PROGRAM" --seed 9223372036854775807 --suspects 6 --liars 5
+expect_exit 0 "$PROGRAM" --text --seed 9223372036854775807 --suspects 6 --liars 5
 expect_text out 'Exactly five of the six are lying.'
 
 expect_exit 2 "$PROGRAM" --liars 4
