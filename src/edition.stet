@@ -1,6 +1,7 @@
 // One week's puzzle, with its story and its key.
 import random
 import ./key { Key }
+import ./key_page { key_page }
 import ./maker { make_key }
 import ./portrait { Look, make_looks }
 import ./puzzle { LiarCount, SuspectCount }
@@ -34,3 +35,5 @@ pub fn make_edition(recipe: Recipe) -> Edition {
 }
 
 pub fn Edition.puzzle_svg(self) -> Text { puzzle_page(@case_number, @key.puzzle(), @story, @looks) }
+
+pub fn Edition.key_svg(self) -> Text { key_page(@case_number, @key, @story, @looks) }

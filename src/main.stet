@@ -34,6 +34,7 @@ fn deliver(edition: Edition, options: Options) {
   folder: Path = options.out?.path() else "."
   io.make_folders(folder)
   save_page(folder, edition, "puzzle", edition.puzzle_svg())
+  save_page(folder, edition, "key", edition.key_svg())
 }
 
 fn main() -> u8 {

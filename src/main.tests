@@ -41,10 +41,14 @@ test "an impossible request is refused" with scenarios {
 test "saves the pages, and says where" with scenarios {
   with_tool(() => {
     expect run_command("--seed 1 --out week/2")
-      == CommandResult { stdout: "week/2/case-1-4-2-puzzle.svg\n" }
+      == CommandResult { stdout: "week/2/case-1-4-2-puzzle.svg\nweek/2/case-1-4-2-key.svg\n" }
     page = read_file("week/2/case-1-4-2-puzzle.svg") else panic("it wasn't saved")
     expect page.contains(">Caleb didn’t eat the cake.<")
     expect page.contains("Exactly two of the four are lying.")
+    expect not page.contains("Ben ate the cake.")
+
+    key = read_file("week/2/case-1-4-2-key.svg") else panic("it wasn't saved")
+    expect key.contains(">Ben ate the cake.<") and key.contains("Aiko and Caleb are lying.")
   })
 }
 

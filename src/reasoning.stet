@@ -6,7 +6,7 @@ import ./story { Story }
 import ./wording { is_or_are, number_word }
 
 // One argument. Its steps follow from `premise`.
-pub data Section { heading: Text, premise: Text, steps: List<Text> }
+pub data Section { suspects: List<Suspect>, heading: Text, premise: Text, steps: List<Text> }
 
 pub data Reasoning { eliminations: List<Section>, closing: Section, answer: List<Text> }
 
@@ -29,6 +29,7 @@ fn eliminations(key: Key, story: Story) -> List<Section> {
   suspects_by_steps.map((steps, suspects) => {
     who = names(story, suspects)
     Section {
+      suspects,
       heading: "{who} {is_or_are(suspects.size)} innocent",
       premise: "Suppose {if suspects.size == 1 { who } else { "one of them" }} ate the cake.",
       steps: steps.map(step => narrator.sentence(step)),
@@ -39,6 +40,7 @@ fn eliminations(key: Key, story: Story) -> List<Section> {
 fn closing(key: Key, story: Story) -> Section {
   narrator = Narrator { puzzle: key.puzzle(), story, mood: :actual }
   Section {
+    suspects: [key.solution.culprit],
     heading: "That leaves {story.people[key.solution.culprit].name}",
     premise: "Now the liars can be named.",
     steps: key.closing.steps.map(step => narrator.sentence(step)),

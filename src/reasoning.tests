@@ -13,6 +13,7 @@ fn reasoning_for(sample: Puzzle) -> Reasoning {
 test "an elimination only says who would be lying, and the closing says who is" {
   result = reasoning_for(settled_puzzle())
   expect result.eliminations[1] == Section {
+    suspects: [cleo],
     heading: "Cleo is innocent",
     premise: "Suppose Cleo ate the cake.",
     steps: [
@@ -35,6 +36,7 @@ test "suspects with the same alibi share it, and an unsettled suspect isn't accu
   result = reasoning_for(unsettled_puzzle())
   expect result.eliminations == [
     Section {
+      suspects: [ben, cleo],
       heading: "Ben and Cleo are innocent",
       premise: "Suppose one of them ate the cake.",
       steps: [
