@@ -30,7 +30,7 @@ fn eliminations(key: Key, story: Story) -> List<Section> {
     who = names(story, suspects)
     Section {
       suspects,
-      heading: "{who} {is_or_are(suspects.size)} innocent",
+      heading: "Ruling out {who}",
       premise: "Suppose {if suspects.size == 1 { who } else { "one of them" }} ate the cake.",
       steps: steps.map(step => narrator.sentence(step)),
     }

@@ -14,7 +14,7 @@ test "an elimination only says who would be lying, and the closing says who is" 
   result = reasoning_for(settled_puzzle())
   expect result.eliminations[1] == Section {
     suspects: [cleo],
-    heading: "Cleo is innocent",
+    heading: "Ruling out Cleo",
     premise: "Suppose Cleo ate the cake.",
     steps: [
       "With Ben innocent, Ada’s statement fails, so Ada would be lying.",
@@ -37,7 +37,7 @@ test "suspects with the same alibi share it, and an unsettled suspect isn't accu
   expect result.eliminations == [
     Section {
       suspects: [ben, cleo],
-      heading: "Ben and Cleo are innocent",
+      heading: "Ruling out Ben and Cleo",
       premise: "Suppose one of them ate the cake.",
       steps: [
         "With Ada innocent, Cleo’s statement holds, so Cleo would be telling the truth.",

@@ -17,19 +17,19 @@ An “if” is false only when its first part is true and its second part is fal
 
 The key to case 1-4-2
 
-Aiko is innocent. Suppose Aiko ate the cake.
+Ruling out Aiko. Suppose Aiko ate the cake.
   1. With Ben and Delia innocent, both parts of Caleb’s “and” hold, so Caleb would be telling the truth.
   2. With Caleb innocent, Delia’s statement holds, so Delia would be telling the truth.
   3. With Ben innocent and Delia truthful, just one part of Aiko’s statement holds, so Aiko would be telling the truth.
   4. But with Aiko, Caleb and Delia truthful, only one is left to lie, and the rule says exactly two.
 
-Caleb is innocent. Suppose Caleb ate the cake.
+Ruling out Caleb. Suppose Caleb ate the cake.
   1. With Caleb guilty, Delia’s statement fails, so Delia would be lying.
   2. With Ben innocent and Delia lying, Aiko’s “not both” fails, so Aiko would be lying.
   3. With Aiko and Delia lying, the rule allows no more liars, so Ben and Caleb would be telling the truth.
   4. But Ben couldn’t be telling the truth: with Caleb truthful and Aiko lying, Ben’s “if” applies but its “then” fails.
 
-Delia is innocent. Suppose Delia ate the cake.
+Ruling out Delia. Suppose Delia ate the cake.
   1. With Caleb innocent, Delia’s statement holds, so Delia would be telling the truth.
   2. With Ben innocent and Delia truthful, just one part of Aiko’s statement holds, so Aiko would be telling the truth.
   3. With Aiko truthful, Ben’s “then” holds, which is enough, so Ben would be telling the truth.
