@@ -17,3 +17,18 @@
    the reader doesn't know yet.
 6. The puzzle's page doesn't give the answer away.
 7. The same options make the same puzzle, so a lost key can be made again.
+
+## Other rules
+- Each suspect makes one statement, and lies if it's false as a whole. The culprit may be truthful.
+- An "if" is false only when its first part is true and its second is false. The page says so.
+- A puzzle has at least one plain statement. With four or more suspects it also has an "and", an
+  "or" and an "if", and with three it has two of those.
+- Nobody confesses or talks about their own honesty, and no two suspects say the same thing.
+- Everyone is mentioned, at least one suspect is forced to be lying, and the eliminations use every
+  statement and the count of liars.
+- Once a culprit is supposed, the key needs no second guess. Puzzles that would need one are dropped.
+- Under a false supposition, the key only says that someone "would be" lying.
+- Suspects who are ruled out by the very same steps share a section of the key.
+- The suspects' initials run from A. Names and faces have no bearing on the answer.
+- A long key is set in smaller type, so that it's always one page.
+- Saving replaces files that have the same case number, which hold the same puzzle.
