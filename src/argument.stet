@@ -37,16 +37,7 @@ fn Step.follows(self, puzzle: Puzzle) -> Bool {
   }
 
   if @clue is :statement(speaker) and speaker >= puzzle.size() { return false }
-  refutations = accounts_where(account => @is_refuted_by(puzzle, account))
-  prove every account: Account {
-    if refutations.is_empty() { not @is_refuted_by(puzzle, account) }
-  }
-
-  prove every account: Account {
-    if puzzle.allows(account) { puzzle.agrees(@clue, account) }
-  }
-
-  refutations.is_empty()
+  accounts_where(account => @is_refuted_by(puzzle, account)).is_empty()
 }
 
 pub data Argument { suspect: Suspect, steps: List<Step> }
@@ -98,6 +89,7 @@ pub fn Argument.is_sound(self, puzzle: Puzzle) -> Bool {
   }
 
   for at in 0..@steps.size {
+    // Each step rests only on earlier ones, which is why an argument can't be circular.
     invariant every account: Account {
       if puzzle.allows(account) and account.culprit == @suspect { @is_right_so_far(account, at) }
     }

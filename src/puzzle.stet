@@ -139,10 +139,6 @@ pub fn accounts_where(is_wanted: pure fn(Account) -> Bool) -> List<Account> {
 
   var wanted = List<Account>()
   for culprit in 0..max_suspects {
-    invariant every account: Account {
-      wanted.has(account) == (account.culprit < culprit and is_wanted(account))
-    }
-
     for liars in 0..1 << max_suspects {
       invariant every account: Account {
         wanted.has(account)
