@@ -28,8 +28,21 @@ fn Step.is_refuted_by(self, puzzle: Puzzle, account: Account) -> Bool {
     and not @outcome.holds(account)
 }
 
-// The other clues are left out on purpose. With them, anything would follow from a wrong culprit.
+// The step's one clue and its premises leave no way for its outcome to be false. The other clues
+// are left out on purpose. With them, anything would follow from a wrong culprit.
+pub spec fn Step.is_valid(self, puzzle: Puzzle) -> Bool {
+  (if @clue is :statement(speaker) { speaker < puzzle.size() } else { true })
+    and every account: Account {
+      if puzzle.covers(account)
+          and puzzle.agrees(@clue, account)
+          and every fact in @given { fact.holds(account) } {
+        @outcome.holds(account)
+      }
+    }
+}
+
 fn Step.follows(self, puzzle: Puzzle) -> Bool {
+  claim result == @is_valid(puzzle)
   claim every account: Account {
     if result and puzzle.allows(account) and @given.all(fact => fact.holds(account)) {
       @outcome.holds(account)
@@ -46,9 +59,28 @@ pub fn Argument.ends_in_contradiction(self) -> Bool {
   @steps.last() is some(step) and step.outcome is :contradiction
 }
 
+// The reader knows who is supposed guilty, and whatever the first `done` steps found about honesty.
+pub spec fn Argument.is_known(self, fact: Fact, done: Int) -> Bool {
+  if fact.quality.is_about_honesty {
+    any at, step in @steps {
+      at < done and step.outcome is :finds(facts) and facts.has(fact)
+    }
+  } else {
+    fact.holds(Account { culprit: @suspect, liars: 0 })
+  }
+}
+
+// Each step starts from what the reader knows by then, and follows from its one clue.
+pub spec fn Argument.can_be_followed(self, puzzle: Puzzle) -> Bool {
+  every at, step in @steps {
+    step.is_valid(puzzle) and every fact in step.given { @is_known(fact, at) }
+  }
+}
+
 // Reports whether the reader knows `fact` after the first `done` steps.
 fn Argument.has_shown(self, fact: Fact, done: Size) -> Bool {
   require done <= @steps.size
+  claim result == @is_known(fact, done)
   claim every account: Account {
     if result and @is_right_so_far(account, done) { fact.holds(account) }
   }
@@ -62,6 +94,8 @@ fn Argument.has_shown(self, fact: Fact, done: Size) -> Bool {
 
 fn Argument.is_step_sound(self, puzzle: Puzzle, at: Size) -> Bool {
   require at < @steps.size
+  claim result
+    == (@steps[at].is_valid(puzzle) and every fact in @steps[at].given { @is_known(fact, at) })
   claim every account: Account {
     if result and puzzle.allows(account) and @is_right_so_far(account, at) {
       @steps[at].outcome.holds(account)
@@ -79,7 +113,9 @@ spec fn Argument.is_right_so_far(self, account: Account, done: Int) -> Bool {
 }
 
 pub fn Argument.is_sound(self, puzzle: Puzzle) -> Bool {
-  // If the suspect is guilty, then every step is right.
+  claim result == @can_be_followed(puzzle)
+
+  // If the suspect is guilty, then every step is right. That says nothing of an innocent suspect.
   claim if result {
     every account: Account {
       if puzzle.allows(account) and account.culprit == @suspect {

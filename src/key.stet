@@ -1,6 +1,6 @@
 // The key rules out each innocent suspect, and then says who must be lying.
 import ./argument { Argument }
-import ./puzzle { Account, Fact, Puzzle, honesty_fact }
+import ./puzzle { Account, Fact, Puzzle, Suspect, honesty_fact }
 import ./search { shortest_argument }
 import ./solver { Solution }
 
@@ -31,6 +31,16 @@ fn settles_the_liars(solution: Solution, closing: Argument) -> Bool {
 }
 
 fn forced_facts(solution: Solution) -> List<Fact> {
+  claim every suspect in 0..solution.puzzle.statements.size {
+    if solution.verdict(suspect) == :lying { result.has(Fact { about: suspect, quality: :lying }) }
+  }
+
+  claim every suspect in 0..solution.puzzle.statements.size {
+    if solution.verdict(suspect) == :truthful {
+      result.has(Fact { about: suspect, quality: :truthful })
+    }
+  }
+
   solution.suspects_found(:lying).map(suspect => honesty_fact(suspect, true))
     + solution.suspects_found(:truthful).map(suspect => honesty_fact(suspect, false))
 }
@@ -65,4 +75,39 @@ pub proof fn nobody_is_wrongly_accused(key: Key, account: Account) {
 // The key never says that the culprit can't have done it.
 pub proof fn the_culprit_is_never_cleared(key: Key) {
   claim every argument in key.eliminations { argument.suspect != key.solution.culprit }
+}
+
+// No innocent suspect is left without an argument.
+pub proof fn every_innocent_is_ruled_out(key: Key, suspect: Suspect) {
+  require suspect < key.solution.puzzle.statements.size, suspect != key.solution.culprit
+  claim any argument in key.eliminations { argument.suspect == suspect }
+}
+
+// No argument of the key skips a step, or stops short of what it sets out to show.
+pub proof fn every_argument_can_be_followed(key: Key) {
+  claim every argument in key.eliminations {
+    argument.can_be_followed(key.solution.puzzle)
+      and argument.steps.last() is some(step)
+      and step.outcome is :contradiction
+  }
+
+  claim key.closing.suspect == key.solution.culprit
+  claim key.closing.can_be_followed(key.solution.puzzle)
+}
+
+// The answer calls nobody a liar, or truthful, without a step of the closing argument that shows
+// it.
+pub proof fn every_verdict_is_argued(key: Key, suspect: Suspect) {
+  require suspect < key.solution.puzzle.statements.size
+  claim if key.solution.verdict(suspect) == :lying {
+    key.closing.is_known(Fact { about: suspect, quality: :lying }, key.closing.steps.size)
+  }
+
+  claim if key.solution.verdict(suspect) == :truthful {
+    key.closing.is_known(Fact { about: suspect, quality: :truthful }, key.closing.steps.size)
+  }
+
+  prove every fact in forced_facts(key.solution) {
+    any step in key.closing.steps { step.outcome is :finds(facts) and facts.has(fact) }
+  }
 }

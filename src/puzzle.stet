@@ -106,7 +106,13 @@ pub fn Puzzle.covers(self, account: Account) -> Bool {
   account.culprit < @size() and account.liars < 1 << @size()
 }
 
+// Reports whether the account fits this one clue, whatever the others say.
 pub fn Puzzle.agrees(self, clue: Clue, account: Account) -> Bool {
+  claim if clue is :liar_count { result == (account.liar_count() == @liar_count) }
+  claim if clue is :statement(speaker) and speaker < @statements.size {
+    result == (account.is_liar(speaker) == not @statements[speaker].holds(account))
+  }
+
   match clue {
     :statement(speaker) =>
       speaker < @size() and @statements[speaker].holds(account) != account.is_liar(speaker)
