@@ -59,7 +59,7 @@ fn answer(key: Key, story: Story) -> List<Text> {
   }
 
   if not unsettled.is_empty() {
-    left = key.puzzle().liar_count - liars.size
+    left = key.solution.unsettled_liar_count()
     how_many = "exactly {number_word(left)} {is_or_are(left)} lying"
     lines.push("Of {names(story, unsettled)}, {how_many}, but the clues don’t settle who.")
   }

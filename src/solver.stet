@@ -58,3 +58,37 @@ pub fn Solution.suspects_found(self, verdict: Verdict) -> List<Suspect> {
 
   @puzzle.suspects().filter(suspect => @verdict(suspect) == verdict)
 }
+
+// Returns how many of the liars are among the suspects whose honesty isn't settled.
+pub fn Solution.unsettled_liar_count(self) -> Int {
+  claim every account: Account {
+    if @puzzle.allows(account) {
+      result == @suspects_found(:unsettled).count(suspect => account.is_liar(suspect))
+    }
+  } by {
+    liars_are_forced_or_unsettled(self, @puzzle.suspects(), account)
+    the_lineup_has_every_liar(@puzzle, account)
+  }
+
+  @puzzle.liar_count - @suspects_found(:lying).size
+}
+
+proof fn the_lineup_has_every_liar(puzzle: Puzzle, account: Account) {
+  require puzzle.allows(account)
+  claim puzzle.suspects().count(suspect => account.is_liar(suspect)) == puzzle.liar_count by {
+    cases puzzle.size()
+  }
+}
+
+proof fn liars_are_forced_or_unsettled(solution: Solution, suspects: [Suspect], account: Account) {
+  require solution.puzzle.allows(account)
+  claim suspects.count(suspect => account.is_liar(suspect))
+    == suspects.filter(suspect => solution.verdict(suspect) == :lying).size
+      + suspects
+        .filter(suspect => solution.verdict(suspect) == :unsettled)
+        .count(suspect => account.is_liar(suspect))
+
+  if not suspects.is_empty() {
+    liars_are_forced_or_unsettled(solution, suspects[..suspects.size - 1], account)
+  }
+}

@@ -12,6 +12,7 @@ test "a suspect who only might be lying isn't called a liar" {
   expect solution.culprit == ada
   expect solution.suspects_found(:lying) == [cleo]
   expect solution.suspects_found(:unsettled) == [ada, ben]
+  expect solution.unsettled_liar_count() == 1
 }
 
 test "a puzzle with two possible culprits has no solution" {
