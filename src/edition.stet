@@ -34,6 +34,16 @@ pub fn make_edition(recipe: Recipe) -> Edition {
   }
 }
 
+// With another count of liars, a seed has another answer. Its names and faces stay the same.
+pub proof fn the_cast_ignores_the_puzzle(one: Recipe, other: Recipe) {
+  require one.seed == other.seed, one.suspect_count == other.suspect_count
+  claim if make_edition(one) returns first {
+    if make_edition(other) returns second {
+      first.story == second.story and first.looks == second.looks
+    }
+  }
+}
+
 pub fn Edition.puzzle_svg(self) -> Text { puzzle_page(@case_number, @key.puzzle(), @story, @looks) }
 
 pub fn Edition.key_svg(self) -> Text { key_page(@case_number, @key, @story, @looks) }

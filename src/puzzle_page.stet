@@ -1,7 +1,7 @@
 // Draws the puzzle. It's never given the key, so it can't give the answer away.
 import markup
 import ./portrait { Look }
-import ./puzzle { Puzzle }
+import ./puzzle { Connective, Fact, Puzzle }
 import ./story { Story }
 import ./svg { Style, accent, content_width, cream, faint_ink, ink, margin, page_width }
 import ./wording
@@ -13,6 +13,11 @@ const lineup_height = 696
 const footer_top = lineup_top + lineup_height + 10
 
 pub fn puzzle_page(case_number: Str, puzzle: Puzzle, story: Story, looks: [Look]) -> Text {
+  // Nor does it work the answer out, or draw anyone as caught.
+  claim never uses Fact.holds
+  claim never uses Connective.is_true
+  claim never uses Look.caught_portrait
+
   opening = Style { size: 16 }
   var body: List<Html> = [
     svg.masthead(case_number, wording.title, 40),
