@@ -1,0 +1,275 @@
+// A model of a careful reader, who solves the puzzle from its printed words alone and then checks
+// the key. It's slow and obvious, and uses none of the program's logic.
+
+// Holds the words that are wrong, or that the reader can't make out.
+pub data Objection { words: Text }
+
+fn insist(is_right: Bool, words: Str) {
+  if not is_right { fail Objection { words } }
+}
+
+pub type Scenario { culprit: Text, liars: List<Text> }
+
+pub type Predicate = ate | did_not_eat | lies | tells_the_truth
+
+pub data Assertion { name: Text, predicate: Predicate }
+
+fn Assertion.is_true(self, scenario: Scenario) -> Bool {
+  match @predicate {
+    :ate => scenario.culprit == @name
+    :did_not_eat => scenario.culprit != @name
+    :lies => scenario.liars.has(@name)
+    :tells_the_truth => not scenario.liars.has(@name)
+  }
+}
+
+fn all_true(assertions: [Assertion], scenario: Scenario) -> Bool {
+  assertions.all(assertion => assertion.is_true(scenario))
+}
+
+pub type Shape = plain | both | or_both | not_both | if_then
+
+pub data Speech { shape: Shape, parts: List<Assertion> }
+
+fn Speech.is_true(self, scenario: Scenario) -> Bool {
+  true_parts = @parts.count(part => part.is_true(scenario))
+  match @shape {
+    :plain | :not_both => true_parts == 1
+    :both => true_parts == 2
+    :or_both => true_parts >= 1
+    :if_then => not @parts[0].is_true(scenario) or @parts[1].is_true(scenario)
+  }
+}
+
+fn read_clause(words: Str, speaker: Str) -> Assertion {
+  (subject, some(rest)) = words.cut(' ') else fail Objection { words }
+  predicate: Predicate = match rest {
+    "ate the cake" | "ate it" => :ate
+    "didn’t eat the cake" | "didn’t eat it" => :did_not_eat
+    "is lying" => :lies
+    "is telling the truth" => :tells_the_truth
+    else => fail Objection { words }
+  }
+
+  Assertion { name: if subject == "I" { speaker } else { subject }, predicate }
+}
+
+// Returns what's between `start` and `end`, if the words begin and end with those.
+fn between(words: Str, start: Str, end: Str) -> Str? {
+  (try words.strip_prefix(start)).strip_suffix(end)
+}
+
+// An "or" that doesn't say whether both parts may be true has none of these shapes.
+pub fn read_speech(words: Str, speaker: Str) -> Speech {
+  for (shape, start, joint, end) in [
+    (Shape.or_both, "Either ", " or ", ", or both."),
+    (Shape.not_both, "Either ", " or ", ", but not both."),
+    (Shape.if_then, "If ", ", then ", "."),
+    (Shape.both, "", ", and ", "."),
+  ] {
+    middle = between(words, start, end) else continue
+    (first, some(second)) = middle.cut_text(joint) else continue
+    return Speech { shape, parts: [read_clause(first, speaker), read_clause(second, speaker)] }
+  }
+
+  Speech { shape: :plain, parts: [read_clause(words.trim_suffix("."), speaker)] }
+}
+
+pub data Reader { names: List<Text>, speeches: Map<Text, Speech>, liar_count: Int }
+
+const numbers: List<Text> = ["no", "one", "two", "three", "four", "five", "six"]
+
+fn verb_for(count: Int) -> Str {
+  if count == 1 { "is" } else { "are" }
+}
+
+pub fn read_puzzle(page: Str) -> Reader {
+  var speeches = Map<Text, Speech>()
+  for line in page.lines() {
+    if line.cut_text(": “") is (name, some(words)) {
+      speeches[name] = read_speech(words.trim_suffix("”"), name)
+    }
+  }
+
+  for liar_count in 1..speeches.size {
+    liars = "{numbers[liar_count]} of the {numbers[speeches.size]} {verb_for(liar_count)}"
+    if page.contains("\nExactly one suspect ate the cake. Exactly {liars} lying.\n") {
+      return Reader { names: speeches.keys(), speeches, liar_count }
+    }
+  }
+
+  fail Objection { words: page }
+}
+
+fn Reader.scenarios(self) -> List<Scenario> {
+  var groups: List<List<Text>> = [[]]
+  for name in @names { groups = groups + groups.map(group => group + [name]) }
+  @names.flat_map(culprit => groups.map(liars => Scenario { culprit, liars }))
+}
+
+fn Reader.fits_speech(self, speaker: Str, scenario: Scenario) -> Bool {
+  @speeches[speaker].is_true(scenario) != scenario.liars.has(speaker)
+}
+
+// A premise is "Ada lying", and a finding is "Ada would be lying" or "Ada is lying".
+type Voice = premise | supposed | actual
+
+fn predicate_of(words: Str, voice: Voice, subject_count: Int) -> Predicate? {
+  verb = if voice is :supposed { "would be" } else { verb_for(subject_count) }
+  match (voice, words) {
+    (:premise, "guilty") => :ate
+    (:premise, "innocent") => :did_not_eat
+    (:premise, "lying") => :lies
+    (:premise, "truthful") => :tells_the_truth
+    (:premise, _) => none
+    _ if words == "{verb} lying" => :lies
+    _ if words == "{verb} telling the truth" => :tells_the_truth
+    else => none
+  }
+}
+
+fn items(list: Str) -> List<Text> {
+  list.replace(" and ", ", ").split_text(", ").map(item => "{item}")
+}
+
+// Turns "Ada and Ben lying and Cleo innocent" into an assertion for each name.
+fn Reader.assertions(self, phrase: Str, voice: Voice) -> List<Assertion> {
+  var found = List<Assertion>(), subjects = List<Text>()
+  for item in items(phrase) {
+    (name, rest) = item.cut(' ')
+    insist(@names.has(name) and not subjects.has(name), phrase)
+    subjects.push(name)
+    words = rest else continue
+    predicate = predicate_of(words, voice, subjects.size) else fail Objection { words: phrase }
+    found.append(subjects.map(subject => Assertion { name: subject, predicate }))
+    subjects.clear()
+  }
+
+  insist(subjects.is_empty(), phrase)
+  found
+}
+
+// One sentence of an argument. It's a contradiction if it has no findings.
+type Sentence { premises: List<Assertion>, reason: Text, findings: List<Assertion> }
+
+fn Reader.read_sentence(self, words: Str, voice: Voice) -> Sentence {
+  if between(words, "With ", ".") is some(middle) {
+    (grounds, some(findings)) = middle.cut_text(", so ") else fail Objection { words }
+    return Sentence { ..@read_grounds(grounds), findings: @assertions(findings, voice) }
+  }
+
+  if between(words, "But with ", ".") is some(grounds) { return @read_grounds(grounds) }
+
+  middle = between(words, "But ", ".") else fail Objection { words }
+  (denied, some(grounds)) = middle.cut_text(": with ") else fail Objection { words }
+  var sentence = @read_grounds(grounds)
+  sentence.premises.append(@assertions(denied.replace(" couldn’t ", " would "), :supposed))
+  insist(denied.contains(" couldn’t "), words)
+  sentence
+}
+
+// Parts the premises from the reason that comes after them.
+fn Reader.read_grounds(self, words: Str) -> Sentence {
+  pieces = words.split_text(", ").list()
+  last = pieces.find_last_where(
+    piece => ["guilty", "innocent", "lying", "truthful"].any(word => piece.ends_with(word))
+  ) else fail Objection { words }
+
+  Sentence {
+    premises: @assertions(pieces[..last + 1].join(", "), :premise),
+    reason: pieces[last + 1..].join(", "),
+    findings: [],
+  }
+}
+
+// Each step has to start from what's known, and follow from the one clue that it mentions.
+// Returns all that's known at the end.
+fn Reader.check_steps(self, suspect: Str, lines: [Str], voice: Voice) -> List<Assertion> {
+  var known = @names.map(name => Assertion {
+    name,
+    predicate: if name == suspect { :ate } else { :did_not_eat },
+  })
+
+  for at, line in lines {
+    words = line.strip_prefix("  {at + 1}. ") else fail Objection { words: line }
+    sentence = @read_sentence(words, voice)
+    insist(sentence.premises.all(premise => known.has(premise)), words)
+
+    speaker = @names.first_where(name => sentence.reason.contains("{name}’s"))
+    possible = @scenarios().filter(
+      scenario => all_true(sentence.premises, scenario) and match speaker {
+        some(name) => @fits_speech(name, scenario)
+        none => scenario.liars.size == @liar_count
+      }
+    )
+
+    is_contradiction = voice is :supposed and at == lines.size - 1
+    insist(sentence.findings.is_empty() == is_contradiction, words)
+    insist(possible.is_empty() == is_contradiction, words)
+    insist(possible.all(scenario => all_true(sentence.findings, scenario)), words)
+    known.append(sentence.findings)
+  }
+
+  known
+}
+
+// Returns the suspects who are cleared.
+fn Reader.check_elimination(self, paragraph: Str) -> List<Text> {
+  lines = paragraph.lines()
+  heading = between(lines[0], "Ruling out ", " ate the cake.")
+    else fail Objection { words: lines[0] }
+  (who, supposed) = heading.cut_text(". Suppose ")
+  suspects = items(who)
+  insist(supposed == if suspects.size == 1 { who } else { "one of them" }, lines[0])
+  insist(lines.size > 1, paragraph)
+  for suspect in suspects { _ = @check_steps(suspect, lines[1..], :supposed) }
+  suspects
+}
+
+// The answer has all that's forced and nothing else, and the closing argument has `shown` it.
+fn Reader.check_answer(self, answer: Str, fitting: [Scenario], shown: [Assertion]) {
+  (settled, rest) = answer.trim_suffix(".\n").cut_text(". Of ")
+  sentences = settled.split_text(". ").list()
+  insist(sentences[0] == "{fitting[0].culprit} ate the cake", answer)
+
+  said = sentences[1..].flat_map(sentence => @assertions(sentence, :actual))
+  forced = @names
+    .flat_map(name => [Predicate.lies, :tells_the_truth].map(predicate => Assertion {
+      name,
+      predicate,
+    }))
+    .filter(assertion => fitting.all(scenario => assertion.is_true(scenario)))
+  insist(said.size == forced.size and Set.of(said) == Set.of(forced), answer)
+  insist(said.all(assertion => shown.has(assertion)), answer)
+
+  unsettled = @names.filter(name => not forced.any(assertion => assertion.name == name))
+  insist((rest is none) == unsettled.is_empty(), answer)
+  remark = rest else return
+  (who, how_many) = remark.cut_text(", exactly ")
+  insist(items(who) == unsettled, remark)
+  for scenario in fitting {
+    count = unsettled.count(name => scenario.liars.has(name))
+    insist(
+      how_many == "{numbers[count]} {verb_for(count)} lying, but the clues don’t settle who",
+      remark,
+    )
+  }
+}
+
+pub fn Reader.check_key(self, page: Str) {
+  fitting = @scenarios().filter(
+    scenario => scenario.liars.size == @liar_count
+      and @names.all(name => @fits_speech(name, scenario))
+  )
+  [culprit] = Set.of(fitting.map(scenario => scenario.culprit)).keys()
+    else fail Objection { words: "Exactly one suspect ate the cake." }
+
+  paragraphs = page.split_text("\n\n").list()
+  cleared = paragraphs[1..paragraphs.size - 2].flat_map(paragraph => @check_elimination(paragraph))
+  insist(cleared.sorted() == @names.filter(name => name != culprit), page)
+
+  closing = paragraphs[paragraphs.size - 2].lines()
+  insist(closing[0] == "That leaves {culprit}. Now the liars can be named.", closing[0])
+  shown = @check_steps(culprit, closing[1..], :actual)
+  @check_answer(paragraphs[paragraphs.size - 1], fitting, shown)
+}
