@@ -13,9 +13,43 @@ fn check_edition(recipe: Recipe) {
   expect reader.names.size == recipe.suspect_count and reader.liar_count == recipe.liar_count
 }
 
-test "a reader agrees with the key, at every size" {
-  suspect_count = each(3..=6)
-  check_edition(Recipe { seed: each(0..4), suspect_count, liar_count: each(1..suspect_count) })
+fn recipes_of_every_size() -> List<Recipe> {
+  var recipes = List<Recipe>()
+  for suspect_count in 3..=6 {
+    for liar_count in 1..suspect_count {
+      for seed in 0..10 { recipes.push(Recipe { seed, suspect_count, liar_count }) }
+    }
+  }
+
+  recipes
+}
+
+test "a reader agrees with the key, at every size" { check_edition(each(recipes_of_every_size())) }
+
+test "those keys give each kind of reason" {
+  keys = recipes_of_every_size().map(recipe => plain_text(make_edition(recipe))).join("")
+  reasons = [
+    "’s statement holds, so",
+    "’s statement fails",
+    "both parts of",
+    "“and” fails",
+    "statement holds, which is enough",
+    "neither part of",
+    "just one part of",
+    "“not both” fails",
+    "doesn’t apply",
+    "“then” holds",
+    "“then” fails",
+    "no more liars",
+    "left to lie, so",
+    "left to lie, and",
+    "nobody is left",
+    "there would be",
+    "couldn’t be lying",
+    "couldn’t be telling the truth",
+  ]
+
+  expect reasons.filter(reason => not keys.contains(reason)) == []
 }
 
 test "a reader agrees with the key, whatever the seed" (seed: Seed) {
@@ -73,4 +107,24 @@ test "a reader objects to a wrong rule, heading, premise, finding or answer" {
 test "a reader objects to the wrong names or count among the unsettled" {
   wrong = each("Of Abe and Delia, exactly one is", "Of Bilal and Delia, exactly two are")
   expect check_misprinted(31, "Of Bilal and Delia, exactly one is", wrong) fails Objection { .. }
+}
+
+test "a reader objects to a wrong reason for a right finding" {
+  (right, wrong) = each(
+    ("both parts of Caleb’s “and” hold", "one part of Caleb’s “and” fails"),
+    ("Delia’s statement fails", "Delia’s statement holds"),
+    ("Aiko’s “not both” fails", "neither part of Aiko’s statement holds"),
+    (
+      "just one part of Aiko’s statement holds",
+      "one part of Aiko’s statement holds, which is enough",
+    ),
+    ("Ben’s “then” holds, which is enough", "Ben’s “if” doesn’t apply, which counts as true"),
+    ("Ben’s “if” applies but its “then” fails", "Ben’s “then” holds, which is enough"),
+    ("the rule allows no more liars", "only two are left to lie"),
+    ("only one is left to lie", "nobody is left to lie"),
+    ("only one is left to lie", "there would be three liars"),
+    ("the rule says exactly two", "the rule says exactly three"),
+  )
+
+  expect check_misprinted(1, right, wrong) fails Objection { .. }
 }

@@ -182,8 +182,65 @@ fn Reader.read_grounds(self, words: Str) -> Sentence {
   }
 }
 
-// Each step has to start from what's known, and follow from the one clue that it mentions.
-// Returns all that's known at the end.
+// Returns whether a reason makes a statement true or false, or none if it isn't right of a
+// statement with this shape, whose parts are known to be `first` and `second`.
+table verdict(reason: Str, shape: Shape, first: Bool?, second: Bool?) -> Bool? {
+  "X’s statement holds"                   | :plain                | some(true)  | _           => true
+  "X’s statement fails"                   | :plain                | some(false) | _           => false
+  "both parts of X’s “and” hold"          | :both                 | some(true)  | some(true)  => true
+  "one part of X’s “and” fails"           | :both                 | some(false) | _           => false
+  "one part of X’s “and” fails"           | :both                 | _           | some(false) => false
+  "one part of X’s statement holds, which is enough" | :or_both   | some(true)  | _           => true
+  "one part of X’s statement holds, which is enough" | :or_both   | _           | some(true)  => true
+  "neither part of X’s statement holds"   | :or_both or :not_both | some(false) | some(false) => false
+  "just one part of X’s statement holds"  | :not_both             | some(true)  | some(false) => true
+  "just one part of X’s statement holds"  | :not_both             | some(false) | some(true)  => true
+  "X’s “not both” fails"                  | :not_both             | some(true)  | some(true)  => false
+  "X’s “if” doesn’t apply, which counts as true" | :if_then       | some(false) | _           => true
+  "X’s “then” holds, which is enough"     | :if_then              | _           | some(true)  => true
+  "X’s “if” applies but its “then” fails" | :if_then              | some(true)  | some(false) => false
+  _                                       | _                     | _           | _           => none
+}
+
+// Returns none if the premises leave it open.
+fn Reader.truth_of(self, part: Assertion, premises: [Assertion]) -> Bool? {
+  possible = @scenarios().filter(scenario => all_true(premises, scenario))
+  if possible.all(scenario => part.is_true(scenario)) { return true }
+  if possible.any(scenario => part.is_true(scenario)) { none } else { false }
+}
+
+fn Reader.is_reason_about_speech(self, speaker: Str, sentence: Sentence) -> Bool {
+  lies = Assertion { name: speaker, predicate: :lies }
+  is_truthful = Assertion { name: speaker, predicate: :tells_the_truth }
+  reason = sentence.reason.replace("{speaker}’s", "X’s")
+  if reason == "X’s statement must hold" { return sentence.premises.has(is_truthful) }
+  if reason == "X’s statement must fail" { return sentence.premises.has(lies) }
+
+  speech = @speeches[speaker]
+  parts = speech.parts.map(part => @truth_of(part, sentence.premises))
+  is_true = verdict(reason, speech.shape, parts[0], parts[parts.size - 1]) else return false
+  (shown, denied) = if is_true { (is_truthful, lies) } else { (lies, is_truthful) }
+  if sentence.findings.is_empty() {
+    sentence.premises.has(denied)
+  } else {
+    sentence.findings == [shown]
+  }
+}
+
+fn Reader.is_reason_about_count(self, sentence: Sentence) -> Bool {
+  liars = Set.of(sentence.premises).count(premise => premise.predicate is :lies)
+  left =
+    @names.size - Set.of(sentence.premises).count(premise => premise.predicate is :tells_the_truth)
+  room = if left == 0 { "nobody is" } else { "only {numbers[left]} {verb_for(left)}" }
+  rule = "and the rule says exactly {numbers[@liar_count]}"
+  (liars == @liar_count and sentence.reason == "the rule allows no more liars")
+    or (left == @liar_count and sentence.reason == "{room} left to lie")
+    or (liars > @liar_count and sentence.reason == "there would be {numbers[liars]} liars, {rule}")
+    or (left < @liar_count and sentence.reason == "{room} left to lie, {rule}")
+}
+
+// Each step has to start from what's known, and follow from the one clue that it mentions, for the
+// reason that it gives. Returns all that's known at the end.
 fn Reader.check_steps(self, suspect: Str, lines: [Str], voice: Voice) -> List<Assertion> {
   var known = @names.map(name => Assertion {
     name,
@@ -207,6 +264,13 @@ fn Reader.check_steps(self, suspect: Str, lines: [Str], voice: Voice) -> List<As
     insist(sentence.findings.is_empty() == is_contradiction, words)
     insist(possible.is_empty() == is_contradiction, words)
     insist(possible.all(scenario => all_true(sentence.findings, scenario)), words)
+
+    is_reason_right = match speaker {
+      some(name) => @is_reason_about_speech(name, sentence)
+      none => @is_reason_about_count(sentence)
+    }
+
+    insist(is_reason_right, words)
     known.append(sentence.findings)
   }
 

@@ -67,6 +67,11 @@ test "a step can lead from a speaker to what they said, or to too few liars" {
   expect narrator.sentence(unpacked)
     == "With Ben lying and Ben innocent, Ben’s statement must fail, so Ada would be telling the truth."
 
+  trusted = Step { clue: :statement(ben), given: [truthful(ben)], outcome: :finds([lying(ada)]) }
+
+  expect narrator.sentence(trusted)
+    == "With Ben truthful, Ben’s statement must hold, so Ada would be lying."
+
   too_few = Step {
     clue: :liar_count,
     given: [truthful(ada), truthful(ben), truthful(cleo)],
