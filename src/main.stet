@@ -29,6 +29,10 @@ fn save_page(folder: Path, edition: Edition, page_name: Str, svg: Str) {
 }
 
 fn deliver(edition: Edition, options: Options) {
+  // With --text nothing is saved. Without it, the text that has the answer is never made.
+  claim if options.text { io.save never called and io.make_folders never called }
+  claim if not options.text { plain_text never called }
+
   if options.text { return io.write_stdout(plain_text(edition)) }
 
   folder: Path = options.out?.path() else "."

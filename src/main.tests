@@ -52,6 +52,19 @@ test "saves the pages, and says where" with scenarios {
   })
 }
 
+test "saving again replaces the same case in the current folder, and leaves others alone"
+    with scenarios {
+  with_tool(() => {
+    write_file("case-1-4-2-key.svg", "damaged")
+    write_file("case-1-4-3-key.svg", "last week’s")
+    expect run_command("--seed 1").exit_code == 0
+
+    key = read_file("case-1-4-2-key.svg") else panic("it wasn't saved")
+    expect key.contains(">Ben ate the cake.<")
+    expect read_file("case-1-4-3-key.svg") == "last week’s"
+  })
+}
+
 test "says so if it can't save" with scenarios {
   with_tool(() => {
     write_file("taken", "")

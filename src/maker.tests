@@ -35,6 +35,43 @@ test "four suspects use a plain statement, and, or and if" {
   expect statements.any(statement => statement is :joined(_, :if_then, _))
 }
 
+fn key_of_each_size() -> Key {
+  suspect_count = each(min_suspects..=max_suspects)
+  key_for(each(0..20), suspect_count, each(1..suspect_count))
+}
+
+test "every size has a plain statement, and as many of and, or and if as it has room for" {
+  statements = key_of_each_size().puzzle().statements
+  expect statements.any(statement => statement is :plain(_))
+  has_word = [
+    statements.any(statement => statement is :joined(_, :both, _)),
+    statements.any(statement => statement is :joined(_, :one_or_both | :one_not_both, _)),
+    statements.any(statement => statement is :joined(_, :if_then, _)),
+  ]
+
+  expect has_word.count(has => has) == if statements.size == 3 { 2 } else { 3 }
+}
+
+test "everyone is mentioned, and says something new that isn't a confession or about their honesty" {
+  statements = key_of_each_size().puzzle().statements
+  for speaker, statement in statements {
+    expect statements.any(other => other.parts().any(fact => fact.about == speaker))
+    expect statements.count(other => other == statement) == 1
+    expect statement.parts().all(fact => fact.about != speaker or fact == innocent(speaker))
+  }
+}
+
+test "someone has to be lying, and the eliminations use every statement and the count of liars" {
+  key = key_of_each_size()
+  expect not key.solution.suspects_found(:lying).is_empty()
+
+  steps = key.eliminations.flat_map(argument => argument.steps)
+  expect steps.any(step => step.clue is :liar_count)
+  for speaker in 0..key.puzzle().size() {
+    expect steps.any(step => step.clue == :statement(speaker))
+  }
+}
+
 test "a year of puzzles has no repeats, and spreads the guilt around" {
   keys = List.filled_by(52, seed => key_for(seed, 4, 2))
   expect Set.of(keys.map(key => key.puzzle().statements)).size == 52
