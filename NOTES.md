@@ -7,6 +7,9 @@
   a few speakers unsettled, and the key says so.
 - **How many is "a few"?** Three to six, which is what fits on a page. At least one of them lies,
   and at least one doesn't.
+- **May a flawed case number change?** I took it that it may not. About one seed in 3,000 with five
+  or six suspects has two of them say the same thing in a different order, as 182-5-3 does. A new
+  puzzle skips such a seed, but `--seed` still makes it, so that its key isn't lost.
 
 ## Rules that must always hold
 1. Exactly one suspect can be guilty under the printed rule, and the key names that one.
@@ -23,7 +26,8 @@
 - An "if" is false only when its first part is true and its second is false. The page says so.
 - A puzzle has at least one plain statement. With four or more suspects it also has an "and", an
   "or" and an "if", and with three it has two of those.
-- Nobody confesses or talks about their own honesty, and no two suspects say the same thing.
+- Nobody confesses or talks about their own honesty, and no two suspects say the same thing. In a
+  new puzzle, that goes for an "and" or an "or" with its parts swapped too.
 - Everyone is mentioned, at least one suspect is forced to be lying, and the eliminations use every
   statement and the count of liars.
 - Once a culprit is supposed, the key needs no second guess. Puzzles that would need one are dropped.

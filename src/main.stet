@@ -2,6 +2,7 @@
 import cli
 import io
 import ./edition { Edition, Recipe, Seed, make_edition }
+import ./maker { has_echo }
 import ./plain_text { plain_text }
 import ./puzzle { LiarCount, SuspectCount }
 
@@ -20,6 +21,20 @@ Options is cli.Cli { out as "--out FOLDER" }
 
 // A fresh seed is short enough to type, and unlikely to come up twice in a columnist's career.
 const fresh_seeds = 1_000_000_000
+
+// A seed that's given is always honored, so that a lost key can be made again.
+fn choose_edition(options: Options) -> Edition {
+  claim result.key.solution.puzzle.statements.size == options.suspects
+  claim result.key.solution.puzzle.liar_count == options.liars
+  claim if options.seed is none { not has_echo(result.key.solution.puzzle) }
+
+  loop {
+    seed = options.seed else Random.below(fresh_seeds)
+    edition =
+      make_edition(Recipe { seed, suspect_count: options.suspects, liar_count: options.liars })
+    if options.seed is not none or not has_echo(edition.key.puzzle()) { return edition }
+  }
+}
 
 // A file's name has the whole recipe in it, so one week's puzzle never replaces another's.
 fn save_page(folder: Path, edition: Edition, page_name: Str, svg: Str) {
@@ -43,10 +58,7 @@ fn deliver(edition: Edition, options: Options) {
 
 fn main() -> u8 {
   options = cli.read<Options>("whodunit") catch e { return cli.report(e) }
-  seed = options.seed else Random.below(fresh_seeds)
-  edition =
-    make_edition(Recipe { seed, suspect_count: options.suspects, liar_count: options.liars })
-  deliver(edition, options) catch e { return io.report(1, "whodunit: {e}") }
+  deliver(choose_edition(options), options) catch e { return io.report(1, "whodunit: {e}") }
 
   0
 }

@@ -20,6 +20,27 @@ test "each run makes a new puzzle, and its case number makes it again" with scen
   })
 }
 
+// In case 182-5-3, Astrid and Eric both say that Chloe is innocent and Dario is lying.
+test "a new puzzle never has two suspects say the same thing in a different order" {
+  Random.below.answer_next(182)
+  Random.below.answer_next(183)
+  expect choose_edition(Options {
+    suspects: 5,
+    liars: 3,
+    seed: none,
+    out: none,
+    text: false,
+  }).case_number == "183-5-3"
+}
+
+test "a case that was printed with such an echo can still be made again" with scenarios {
+  with_tool(() => {
+    text = run_command("--text --seed 182 --suspects 5 --liars 3").stdout
+    expect text.contains("Astrid: “Chloe didn’t eat the cake, and Dario is lying.”")
+    expect text.contains("Eric: “Dario is lying, and Chloe didn’t eat the cake.”")
+  })
+}
+
 test "an impossible request is refused" with scenarios {
   (arguments, complaint) = each(
     ("--suspects 2", "--suspects"),

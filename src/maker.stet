@@ -105,6 +105,16 @@ fn is_lively(puzzle: Puzzle) -> Bool {
 
 fn has_repeats(statements: [Statement]) -> Bool { Set.of(statements).size < statements.size }
 
+// Reports whether someone repeats another's "and" or "or" with its parts swapped. `is_lively` lets
+// that through, and can't be made stricter without changing what some printed case numbers make.
+pub fn has_echo(puzzle: Puzzle) -> Bool {
+  puzzle.statements.any(
+    statement => statement is :joined(first, connective, second)
+      and connective != :if_then
+      and puzzle.statements.has(:joined(second, connective, first))
+  )
+}
+
 // The title's question has an answer, and every clue plays a part in finding the culprit.
 fn is_worth_printing(key: Key) -> Bool {
   used = key.eliminations.flat_map(argument => argument.steps.map(step => step.clue))

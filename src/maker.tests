@@ -1,5 +1,5 @@
 import ./puzzle { max_suspects, min_suspects }
-import ./samples { ada, ben, cleo, guilty, innocent, lying, truthful }
+import ./samples { ada, ben, cleo, guilty, innocent, lying, settled_puzzle, truthful }
 
 fn key_for(seed: Int, suspect_count: SuspectCount, liar_count: LiarCount) -> Key {
   var rng = random.new(seed)
@@ -86,4 +86,16 @@ test "nobody confesses, talks about their own honesty or says something empty" {
   expect not sounds_natural(:joined(guilty(ben), :if_then, innocent(cleo)), ada)
   expect not sounds_natural(:joined(guilty(ben), :one_or_both, guilty(cleo)), ada)
   expect not sounds_natural(:joined(lying(ben), :one_or_both, truthful(ben)), ada)
+}
+
+test "swapping the parts of an and or an or says the same thing, but not those of an if" {
+  connective = each(Connective.all)
+  statements: List<Statement> = [
+    :joined(lying(cleo), connective, innocent(ben)),
+    :joined(innocent(ben), connective, lying(cleo)),
+    :plain(guilty(ada)),
+  ]
+
+  expect has_echo(Puzzle { statements, liar_count: 1 }) == (connective != :if_then)
+  expect not has_echo(settled_puzzle())
 }
