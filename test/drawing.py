@@ -1,0 +1,130 @@
+# Has the built program save a case, and works out where each thing on its pages is drawn.
+import os
+import re
+import subprocess
+import xml.etree.ElementTree as ElementTree
+from collections import namedtuple
+
+SIZES = [(suspects, liars) for suspects in range(3, 7) for liars in range(1, suspects)]
+
+# In thousandths of the font's size. These are from Liberation Sans itself, and not from the
+# program's own estimates. Helvetica and Arial have the same widths.
+WIDTHS = {
+    "normal": {
+        222: "ijl’", 278: "ftI .,:·", 333: "r-“”", 500: "cksvxyzJ", 556: "abdeghnopquL0123456789?",
+        611: "FTZ", 667: "ABEKPSVXY", 722: "wCDHNRU", 778: "GOQ", 833: "mM", 944: "W",
+    },
+    "bold": {
+        278: "ijlI .,·’", 333: "ft:-", 389: "r", 500: "z“”", 556: "aceksvxyJ0123456789",
+        611: "bdghnopquFLTZ?", 667: "EPSVXY", 722: "ABCDHKNRU", 778: "wGOQ", 833: "M", 889: "m",
+        944: "W",
+    },
+}
+LETTER_WIDTHS = {
+    weight: {letter: width for width, letters in widths.items() for letter in letters}
+    for weight, widths in WIDTHS.items()
+}
+ASCENT, DESCENT = 0.75, 0.22
+
+# A title's serif font varies from one machine to another, so it's given this much more room.
+TITLE_ALLOWANCE = 1.1
+
+
+class Box(namedtuple("Box", "left top right bottom")):
+    def contains(self, other):
+        return (self.left <= other.left and other.right <= self.right
+                and self.top <= other.top and other.bottom <= self.bottom)
+
+    def overlaps(self, other):
+        return (self.left < other.right and other.left < self.right
+                and self.top < other.bottom and other.top < self.bottom)
+
+
+Label = namedtuple("Label", "box words size color")
+Panel = namedtuple("Panel", "box color")
+Picture = namedtuple("Picture", "box element")
+Bubble = namedtuple("Bubble", "box tip color")
+Page = namedtuple("Page", "box labels panels pictures bubbles")
+
+
+def numbers(text):
+    return [float(number) for number in re.findall(r"-?[\d.]+", text)]
+
+
+def read_label(element):
+    x, y, size = (float(element.get(name)) for name in ["x", "y", "font-size"])
+    widths = LETTER_WIDTHS[element.get("font-weight")]
+    width = sum(widths[letter] for letter in element.text) * size / 1000
+    if element.get("font-family"):
+        width *= TITLE_ALLOWANCE
+
+    left = x - width * {"start": 0, "middle": 0.5}[element.get("text-anchor", "start")]
+    box = Box(left, y - ASCENT * size, left + width, y + DESCENT * size)
+    return Label(box, element.text, size, element.get("fill"))
+
+
+def read_panel(element):
+    x, y, width, height = (float(element.get(name)) for name in ["x", "y", "width", "height"])
+    return Panel(Box(x, y, x + width, y + height), element.get("fill"))
+
+
+# Each picture is drawn on a disc, which is its first element.
+def read_picture(element):
+    x, y, scale = (numbers(element.get("transform")) + [1])[:3]
+    y += float(element[0].get("cy", 0)) * scale
+    radius = float(element[0].get("r")) * scale
+    return Picture(Box(x - radius, y - radius, x + radius, y + radius), element)
+
+
+# The outline starts at the tip of the tail, and its other corners are the body's.
+def read_bubble(element):
+    corners, x, y = [], 0, 0
+    for command, arguments in re.findall(r"([A-Za-y])([^A-Za-z]*)", element.get("d")):
+        values = numbers(arguments)
+        if command in "ML":
+            x, y = values
+        elif command == "H":
+            [x] = values
+        elif command == "V":
+            [y] = values
+        else:
+            assert command == "q", command
+            x, y = x + values[2], y + values[3]
+        corners.append((x, y))
+
+    left, top, x_scale, y_scale = numbers(element.get("transform"))
+    tip, *body = [(left + x * x_scale, top + y * y_scale) for x, y in corners]
+    xs, ys = zip(*body)
+    return Bubble(Box(min(xs), min(ys), max(xs), max(ys)), tip, element.get("stroke"))
+
+
+def read_page(path):
+    root = ElementTree.parse(path).getroot()
+    page = Page(Box(*numbers(root.get("viewBox"))), [], [], [], [])
+    _title, _paper, *elements = root
+    for element in elements:
+        tag = element.tag.split("}")[1]
+        if tag == "text":
+            page.labels.append(read_label(element))
+        elif tag == "rect":
+            page.panels.append(read_panel(element))
+        elif tag == "g":
+            page.pictures.append(read_picture(element))
+        elif tag == "path" and element.get("transform"):
+            page.bubbles.append(read_bubble(element))
+        else:
+            is_dividing_line = tag == "path" and re.fullmatch(r"M\d+ \d+H\d+", element.get("d"))
+            assert is_dividing_line, f"{path} has a {tag} that this can't place"
+
+    return page
+
+
+def run(seed, suspects, liars, *options):
+    recipe = ["--seed", str(seed), "--suspects", str(suspects), "--liars", str(liars)]
+    command = [os.environ["PROGRAM"], *recipe, *options]
+    return subprocess.run(command, check=True, capture_output=True, encoding="utf-8").stdout
+
+
+# Returns the puzzle's page and the key's.
+def draw(seed, suspects, liars):
+    return [read_page(path) for path in run(seed, suspects, liars).splitlines()]
