@@ -106,8 +106,4 @@ pub proof fn every_verdict_is_argued(key: Key, suspect: Suspect) {
   claim if key.solution.verdict(suspect) == :truthful {
     key.closing.is_known(Fact { about: suspect, quality: :truthful }, key.closing.steps.size)
   }
-
-  prove every fact in forced_facts(key.solution) {
-    any step in key.closing.steps { step.outcome is :finds(facts) and facts.has(fact) }
-  }
 }

@@ -75,9 +75,7 @@ pub fn Solution.unsettled_liar_count(self) -> Int {
 
 proof fn the_lineup_has_every_liar(puzzle: Puzzle, account: Account) {
   require puzzle.allows(account)
-  claim puzzle.suspects().count(suspect => account.is_liar(suspect)) == puzzle.liar_count by {
-    cases puzzle.size()
-  }
+  claim puzzle.suspects().count(suspect => account.is_liar(suspect)) == puzzle.liar_count
 }
 
 proof fn liars_are_forced_or_unsettled(solution: Solution, suspects: [Suspect], account: Account) {
