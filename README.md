@@ -27,22 +27,48 @@ It exits with 2 for a wrong option, and with 1 if it can't save or print.
 - In any combination that fits, the liars are just those whose statements are false, and there are
   exactly as many as were asked for.
 - The solution calls someone a liar if that's forced, and only then. The same goes for truthful.
+- Its count of the liars among the unsettled suspects is right in every combination that fits.
 
-It's also proved that both kinds of "or" statement end with "or both" or "but not both", as fits.
+These take the meaning of a statement as given, and don't say that a puzzle is ever found.
 
-**Checked on every run:** each step of the key follows from one clue and from what's already known,
-each innocent suspect's argument ends in a contradiction, and the closing argument reaches all that's
-forced. The check is proved never to pass a step that could be wrong when its supposed culprit is
-guilty, so a key never clears the culprit, and its closing argument never accuses anyone wrongly.
+**Also proved:**
+- Both kinds of "or" statement end with "or both" or "but not both", as fits.
+- A seed gives the same names, story and faces whatever the count of liars, which changes the
+  puzzle. Putting them on the page is only tested.
+- `--text` saves nothing.
+- Without `--seed`, nobody repeats another's "and" or "or" with its parts swapped. That holds
+  because each new puzzle is checked for it, and the check itself is only tested.
+
+**Checked on every run,** which stops before it prints a key that fails: each step follows from one
+clue and from what's already known, each innocent suspect has an argument that ends in a
+contradiction, and the closing argument shows everyone's honesty that's forced. The check of the
+steps is proved to accept just the arguments that can be followed in that way. It's also proved that
+a key that passes never clears the culprit, and that its closing argument accuses nobody wrongly.
+The search that proposes the arguments isn't proved.
+
+**Checked by the compiler:** only main can reach the clock, files or fresh random numbers, and the
+code that draws the puzzle's page never calls the functions that say whether a statement is true.
 
 **Only tested:**
-- The truth tables of "and", "or" and "if", which the proofs take as given.
+- The truth tables of "and", "or" and "if", in full.
 - That the English matches the logic, and that no other statement has the word "or". A model of a
-  reader solves puzzles from their printed words alone, and checks each sentence of the key.
-- That the SVG pages say the same as the text, that the key fits in legible type, and that the
-  puzzle's page has nothing from the key.
-- That the search finds a puzzle at every size, and that a seed repeats it. That its arguments are
-  the shortest of their kind is only tried on an example.
+  reader solves puzzles of every size from their printed words alone. It checks the key's headings,
+  each step's premises, reason and findings, and the whole answer. A step that leads from a speaker
+  to what they said is too rare to turn up there, so its wording is only tried on examples.
+- That no argument that uses one clue at a time is shorter than the key's, against a slow model.
+- That the search finds a puzzle at every size, and that puzzles keep the other rules in NOTES.md.
+- That a case number goes on making the same text, faces and pages. src/edition.tests pins 22 seeds
+  at each of the 14 sizes.
+- That the puzzle's page has just the puzzle's words, and the same picture whoever is guilty. Over
+  1,500 puzzles, no name, color or part of a face goes with guilt or lying by more than chance would
+  allow. A very slight bias could pass that.
+- That the pages say the same as the text, that each bubble points at its speaker, and that the key
+  shows the right faces, with the culprit's by the answer.
+- That words and pictures stay inside the margins and clear of each other, in type of 10 px or more.
+  That's by Helvetica's widths, which Arial and Liberation Sans share, and by an estimate for the
+  title. Another font may not fit.
+
+The scripts in test/ need python3.
 
 ## The code
 In src/, `puzzle` defines the logic, and `solver` tries every combination. `search` proposes
