@@ -93,3 +93,12 @@ test "says so if it can't save" with scenarios {
     expect result.exit_code == 1 and result.stdout == "" and result.stderr.contains("taken")
   })
 }
+
+test "if the key can't be saved, there's no puzzle to send to print" with scenarios {
+  with_tool(() => {
+    write_file("case-1-4-2-key.svg/in-the-way", "")
+    result = run_command("--seed 1")
+    expect result.exit_code == 1 and result.stderr.contains("case-1-4-2-key.svg")
+    expect result.stdout == "" and read_file("case-1-4-2-puzzle.svg") is none
+  })
+}

@@ -26,3 +26,20 @@ expect_text err 'has to be less than'
 
 expect_exit 0 "$PROGRAM" --help
 expect_text out usage
+
+# Nobody reads what's written to descriptor 4.
+mkfifo pipe
+exec 3<> pipe 4> pipe 3<&-
+into_closed_pipe() { "$@" >&4; }
+with_no_output() { "$@" >&-; }
+
+# If it can't print, it says so, and both pages are saved all the same.
+for run in into_closed_pipe with_no_output; do
+  expect_exit 1 $run "$PROGRAM" --text
+  expect_text err 'standard output'
+
+  expect_exit 1 $run "$PROGRAM" --seed 1 --out $run
+  expect_text err 'standard output'
+  expect_text $run/case-1-4-2-puzzle.svg 'Exactly two of the four are lying.'
+  expect_text $run/case-1-4-2-key.svg 'Ben ate the cake.'
+done
