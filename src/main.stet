@@ -48,6 +48,9 @@ fn deliver(edition: Edition, options: Options) {
   claim if options.text { io.save never called and io.make_folders never called }
   claim if not options.text { plain_text never called }
 
+  // Any other way to print would end the program on the spot if it failed.
+  claim never uses Console except [io.write_stdout]
+
   if options.text { return io.write_stdout(plain_text(edition)) }
 
   folder: Path = options.out?.path() else "."

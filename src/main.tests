@@ -1,5 +1,5 @@
 // These tests run the real main on a simulated machine.
-import server/scenarios { CommandResult, read_file, run_command, write_file }
+import server/scenarios { CommandResult, power_loss, read_file, run_command, write_file }
 
 fn with_tool(scene: fn()) { scenarios.run(main, autostart: false, scene) }
 
@@ -100,5 +100,20 @@ test "if the key can't be saved, there's no puzzle to send to print" with scenar
     result = run_command("--seed 1")
     expect result.exit_code == 1 and result.stderr.contains("case-1-4-2-key.svg")
     expect result.stdout == "" and read_file("case-1-4-2-puzzle.svg") is none
+  })
+}
+
+test "whatever fails, a saved puzzle is whole and has its key, and success means both"
+    with scenarios {
+  edition = make_edition(Recipe { seed: 1, suspect_count: 4, liar_count: 2 })
+  with_tool(() => {
+    result = simulate(() => run_command("--seed 1 --out week"))
+    power_loss()
+
+    puzzle_page = read_file("week/case-1-4-2-puzzle.svg")
+    if result.exit_code == 0 or result.stdout != "" or puzzle_page is not none {
+      expect puzzle_page == edition.puzzle_svg()
+      expect read_file("week/case-1-4-2-key.svg") == edition.key_svg()
+    }
   })
 }
