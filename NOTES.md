@@ -36,3 +36,5 @@
 - The suspects' initials run from A. Names and faces have no bearing on the answer.
 - A long key is set in smaller type, so that it's always one page.
 - Saving replaces files that have the same case number, which hold the same puzzle.
+- The key is saved before the puzzle, and their names are printed once both are saved. A run that
+  fails may leave a key without its puzzle, but not a puzzle without its key.

@@ -37,10 +37,10 @@ fn choose_edition(options: Options) -> Edition {
 }
 
 // A file's name has the whole recipe in it, so one week's puzzle never replaces another's.
-fn save_page(folder: Path, edition: Edition, page_name: Str, svg: Str) {
+fn save_page(folder: Path, edition: Edition, page_name: Str, svg: Str) -> Path {
   path: Path = "{folder}/case-{edition.case_number}-{page_name}.svg"
   io.save(path, svg)
-  Console.print("{path}")
+  path
 }
 
 fn deliver(edition: Edition, options: Options) {
@@ -55,8 +55,11 @@ fn deliver(edition: Edition, options: Options) {
 
   folder: Path = options.out?.path() else "."
   io.make_folders(folder)
-  save_page(folder, edition, "puzzle", edition.puzzle_svg())
-  save_page(folder, edition, "key", edition.key_svg())
+
+  // The key is saved first, so that a run that's cut short never leaves a puzzle without one.
+  key_path = save_page(folder, edition, "key", edition.key_svg())
+  puzzle_path = save_page(folder, edition, "puzzle", edition.puzzle_svg())
+  io.write_stdout("{puzzle_path}\n{key_path}\n")
 }
 
 fn main() -> u8 {
