@@ -43,3 +43,9 @@ for run in into_closed_pipe with_no_output; do
   expect_text $run/case-1-4-2-puzzle.svg 'Exactly two of the four are lying.'
   expect_text $run/case-1-4-2-key.svg 'Ben ate the cake.'
 done
+
+mkdir home elsewhere
+cd home
+ln -s ../elsewhere link
+expect_exit 0 "$PROGRAM" --seed 1 --out link
+expect_text ../elsewhere/case-1-4-2-key.svg 'Ben ate the cake.'
