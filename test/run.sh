@@ -47,5 +47,19 @@ done
 mkdir home elsewhere
 cd home
 ln -s ../elsewhere link
-expect_exit 0 "$PROGRAM" --seed 1 --out link
-expect_text ../elsewhere/case-1-4-2-key.svg 'Ben ate the cake.'
+
+# However a folder is named, the pages go where the shell would look for them.
+for start in . .. "$PWD" link ../elsewhere "$PWD/link"; do
+  for rest in '' / /new '/two new/földers'; do
+    folder=$start$rest
+    expect_exit 0 "$PROGRAM" --seed 1 --out "$folder"
+    expect_text "$folder/case-1-4-2-key.svg" 'Ben ate the cake.'
+    rm "$folder/case-1-4-2-puzzle.svg" "$folder/case-1-4-2-key.svg"
+  done
+done
+
+# A link that the user didn't name isn't followed.
+echo precious > ../elsewhere/diary
+ln -s ../elsewhere/diary case-1-4-2-key.svg
+expect_exit 1 "$PROGRAM" --seed 1
+expect_text ../elsewhere/diary precious
