@@ -33,7 +33,28 @@ test "a new puzzle never has two suspects say the same thing in a different orde
   }).case_number == "183-5-3"
 }
 
-test "a case that was printed with such an echo can still be made again" with scenarios {
+// Returns the case number of a run whose first fresh seed is this one, and whose second is 1.
+fn case_made_after(seed: Seed, suspects: SuspectCount, liars: LiarCount) -> Text {
+  Random.below.answer_next(seed)
+  Random.below.answer_next(1)
+  choose_edition(Options { suspects, liars, seed: none, out: none, text: false }).case_number
+}
+
+test "a new puzzle never has two suspects say the same thing in other words" {
+  // "If Esme ate the cake, then Celia is telling the truth", and Esme's
+  // "If Celia is lying, then I didn't eat the cake"
+  expect case_made_after(1743, 5, 2) == "1-5-2"
+
+  // "Carl ate the cake", and the third suspect's "Arlo didn't eat the cake, and I didn't eat it"
+  expect case_made_after(91, 3, 2) == "1-3-2"
+}
+
+// In case 32-3-1, Barry ate the cake, and says that neither of the other two did.
+test "in a new puzzle, nobody confesses by clearing everyone else" {
+  expect case_made_after(32, 3, 1) == "1-3-1"
+}
+
+test "a case that was printed with an echo can still be made again" with scenarios {
   with_tool(() => {
     text = run_command("--text --seed 182 --suspects 5 --liars 3").stdout
     expect text.contains("Astrid: “Chloe didn’t eat the cake, and Dario is lying.”")
