@@ -2,7 +2,7 @@
 import cli
 import io
 import ./edition { Edition, Recipe, Seed, make_edition }
-import ./maker { has_echo }
+import ./maker { has_echo, nobody_confesses, nobody_repeats_another }
 import ./plain_text { plain_text }
 import ./puzzle { LiarCount, SuspectCount }
 
@@ -27,6 +27,8 @@ fn choose_edition(options: Options) -> Edition {
   claim result.key.solution.puzzle.statements.size == options.suspects
   claim result.key.solution.puzzle.liar_count == options.liars
   claim if options.seed is none { not has_echo(result.key.solution.puzzle) }
+  claim if options.seed is none { nobody_confesses(result.key.solution.puzzle) }
+  claim if options.seed is none { nobody_repeats_another(result.key.solution.puzzle) }
 
   loop {
     seed = options.seed else Random.below(fresh_seeds)

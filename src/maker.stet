@@ -1,7 +1,9 @@
 // Makes a puzzle by drawing statements at random until they have one answer and a good key.
 import random { Rng }
 import ./key { Key, explain }
-import ./puzzle { Connective, Fact, LiarCount, Puzzle, Quality, Statement, Suspect, SuspectCount }
+import ./puzzle {
+  Account, Connective, Fact, LiarCount, Puzzle, Quality, Statement, Suspect, SuspectCount,
+}
 import ./solver { solve }
 
 pub fn make_key(edit rng: Rng, suspect_count: SuspectCount, liar_count: LiarCount) -> Key {
@@ -104,6 +106,27 @@ fn is_lively(puzzle: Puzzle) -> Bool {
 }
 
 fn has_repeats(statements: [Statement]) -> Bool { Set.of(statements).size < statements.size }
+
+// Each statement could be true without its speaker being the culprit.
+pub spec fn nobody_confesses(puzzle: Puzzle) -> Bool {
+  every speaker, statement in puzzle.statements {
+    any account: Account {
+      puzzle.covers(account) and statement.holds(account) and account.culprit != speaker
+    }
+  }
+}
+
+// Of any two statements, one could be true while the other is false.
+pub spec fn nobody_repeats_another(puzzle: Puzzle) -> Bool {
+  every later in 0..puzzle.statements.size {
+    every earlier in 0..later {
+      any account: Account {
+        puzzle.covers(account)
+          and puzzle.statements[earlier].holds(account) != puzzle.statements[later].holds(account)
+      }
+    }
+  }
+}
 
 // Reports whether someone repeats another's "and" or "or" with its parts swapped. `is_lively` lets
 // that through, and can't be made stricter without changing what some printed case numbers make.
