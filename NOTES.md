@@ -7,9 +7,11 @@
   a few speakers unsettled, and the key says so.
 - **How many is "a few"?** Three to six, which is what fits on a page. At least one of them lies,
   and at least one doesn't.
-- **May a flawed case number change?** I took it that it may not. About one seed in 3,000 with five
-  or six suspects has two of them say the same thing in a different order, as 182-5-3 does. A new
-  puzzle skips such a seed, but `--seed` still makes it, so that its key isn't lost.
+- **May a flawed case number change?** I took it that it may not. In about one seed in 12 with three
+  suspects, and one in 200 with more, someone confesses in other words (32-3-1) or two statements
+  mean the same (182-5-3). Such a puzzle still has one answer and a sound key. A new puzzle skips the
+  seed, but `--seed` still makes it, so that its key isn't lost. So a columnist who uses the week's
+  number as the seed will meet them. The alternative is to mend the maker, and change those cases.
 
 ## Rules that must always hold
 1. Exactly one suspect can be guilty under the printed rule, and the key names that one.
@@ -27,7 +29,8 @@
 - A puzzle has at least one plain statement. With four or more suspects it also has an "and", an
   "or" and an "if", and with three it has two of those.
 - Nobody confesses or talks about their own honesty, and no two suspects say the same thing. In a
-  new puzzle, that goes for an "and" or an "or" with its parts swapped too.
+  new puzzle, nobody confesses or repeats another in other words either, as by clearing everyone
+  else or by turning an "if" around.
 - Everyone is mentioned, at least one suspect is forced to be lying, and the eliminations use every
   statement and the count of liars.
 - Once a culprit is supposed, the key needs no second guess. Puzzles that would need one are dropped.

@@ -36,8 +36,8 @@ These take the meaning of a statement as given, and don't say that a puzzle is e
 - A seed gives the same names, story and faces whatever the count of liars, which changes the
   puzzle. Putting them on the page is only tested.
 - `--text` saves nothing.
-- Without `--seed`, nobody repeats another's "and" or "or" with its parts swapped. That holds
-  because each new puzzle is checked for it, and the check itself is only tested.
+- Without `--seed`, nobody confesses and no two statements mean the same, whatever their words.
+  That's checked on every such run, by a check that's proved to drop just those puzzles.
 
 **Checked on every run,** which stops before it prints a key that fails: each step follows from one
 clue and from what's already known, each innocent suspect has an argument that ends in a

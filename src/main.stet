@@ -2,7 +2,7 @@
 import cli
 import io
 import ./edition { Edition, Recipe, Seed, make_edition }
-import ./maker { has_echo, nobody_confesses, nobody_repeats_another }
+import ./maker { is_flawed, nobody_confesses, nobody_repeats_another }
 import ./plain_text { plain_text }
 import ./puzzle { LiarCount, SuspectCount }
 
@@ -26,7 +26,6 @@ const fresh_seeds = 1_000_000_000
 fn choose_edition(options: Options) -> Edition {
   claim result.key.solution.puzzle.statements.size == options.suspects
   claim result.key.solution.puzzle.liar_count == options.liars
-  claim if options.seed is none { not has_echo(result.key.solution.puzzle) }
   claim if options.seed is none { nobody_confesses(result.key.solution.puzzle) }
   claim if options.seed is none { nobody_repeats_another(result.key.solution.puzzle) }
 
@@ -34,7 +33,7 @@ fn choose_edition(options: Options) -> Edition {
     seed = options.seed else Random.below(fresh_seeds)
     edition =
       make_edition(Recipe { seed, suspect_count: options.suspects, liar_count: options.liars })
-    if options.seed is not none or not has_echo(edition.key.puzzle()) { return edition }
+    if options.seed is not none or not is_flawed(edition.key.puzzle()) { return edition }
   }
 }
 

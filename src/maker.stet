@@ -3,6 +3,7 @@ import random { Rng }
 import ./key { Key, explain }
 import ./puzzle {
   Account, Connective, Fact, LiarCount, Puzzle, Quality, Statement, Suspect, SuspectCount,
+  accounts_where,
 }
 import ./solver { solve }
 
@@ -128,13 +129,29 @@ pub spec fn nobody_repeats_another(puzzle: Puzzle) -> Bool {
   }
 }
 
-// Reports whether someone repeats another's "and" or "or" with its parts swapped. `is_lively` lets
-// that through, and can't be made stricter without changing what some printed case numbers make.
-pub fn has_echo(puzzle: Puzzle) -> Bool {
-  puzzle.statements.any(
-    statement => statement is :joined(first, connective, second)
-      and connective != :if_then
-      and puzzle.statements.has(:joined(second, connective, first))
+// Reports whether someone confesses, or repeats another, in other words. The maker only looks at
+// the words, and can't be made stricter without changing what some printed case numbers make.
+pub fn is_flawed(puzzle: Puzzle) -> Bool {
+  claim result == not (nobody_confesses(puzzle) and nobody_repeats_another(puzzle))
+
+  puzzle.suspects().any(speaker => confesses(puzzle, speaker) or repeats_someone(puzzle, speaker))
+}
+
+fn confesses(puzzle: Puzzle, speaker: Suspect) -> Bool {
+  require speaker < puzzle.statements.size
+
+  said = puzzle.statements[speaker]
+  accounts_where(account => puzzle.covers(account))
+    .all(account => account.culprit == speaker or not said.holds(account))
+}
+
+fn repeats_someone(puzzle: Puzzle, speaker: Suspect) -> Bool {
+  require speaker < puzzle.statements.size
+
+  said = puzzle.statements[speaker]
+  accounts = accounts_where(account => puzzle.covers(account))
+  puzzle.statements[..speaker].any(
+    earlier => accounts.all(account => earlier.holds(account) == said.holds(account))
   )
 }
 

@@ -96,6 +96,6 @@ test "swapping the parts of an and or an or says the same thing, but not those o
     :plain(guilty(ada)),
   ]
 
-  expect has_echo(Puzzle { statements, liar_count: 1 }) == (connective != :if_then)
-  expect not has_echo(settled_puzzle())
+  expect is_flawed(Puzzle { statements, liar_count: 1 }) == (connective != :if_then)
+  expect not is_flawed(settled_puzzle())
 }
