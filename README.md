@@ -53,8 +53,7 @@ code that draws the puzzle's page never calls the functions that say whether a s
 - The truth tables of "and", "or" and "if", in full.
 - That the English matches the logic, and that no other statement has the word "or". A model of a
   reader solves puzzles of every size from their printed words alone. It checks the key's headings,
-  each step's premises, reason and findings, and the whole answer. A step that leads from a speaker
-  to what they said is too rare to turn up there, so its wording is only tried on examples.
+  each step's premises, reason and findings, and the whole answer.
 - That no argument that uses one clue at a time is shorter than the key's, against a slow model.
 - That the search finds a puzzle at every size, and that puzzles keep the other rules in NOTES.md.
 - That a case number goes on making the same text, faces and pages. src/edition.tests pins 22 seeds

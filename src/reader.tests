@@ -213,8 +213,6 @@ fn Reader.is_reason_about_speech(self, speaker: Str, sentence: Sentence) -> Bool
   lies = Assertion { name: speaker, predicate: :lies }
   is_truthful = Assertion { name: speaker, predicate: :tells_the_truth }
   reason = sentence.reason.replace("{speaker}’s", "X’s")
-  if reason == "X’s statement must hold" { return sentence.premises.has(is_truthful) }
-  if reason == "X’s statement must fail" { return sentence.premises.has(lies) }
 
   speech = @speeches[speaker]
   parts = speech.parts.map(part => @truth_of(part, sentence.premises))

@@ -83,22 +83,16 @@ fn Narrator.about_statement(self, speaker: Suspect, step: Step) -> Text {
   name = @story.people[speaker].name
   statement = @puzzle.statements[speaker]
 
-  // A step that starts from the speaker's honesty leads away from it, and any other leads to it.
-  honesty = step.given.first_where(
-    fact => fact.about == speaker and fact.quality.is_about_honesty
-  ) else {
+  if step.outcome is :finds(_) {
     why = judgment(name, statement, step.given)
     return "With {@premises(step.given)}, {why}, so {@findings(step)}."
   }
 
-  if step.outcome is :contradiction {
-    evidence = step.given.filter(fact => fact != honesty)
-    why = "with {@premises(evidence)}, {judgment(name, statement, evidence)}"
-    return "But {name} couldn’t be {predicate(honesty.quality)}: {why}."
-  }
-
-  verb = if honesty.quality is :lying { "fail" } else { "hold" }
-  "With {@premises(step.given)}, {name}’s statement must {verb}, so {@findings(step)}."
+  honesty = step.given.first_where(fact => fact.about == speaker and fact.quality.is_about_honesty)
+    else panic("a statement can only contradict what's known of its speaker")
+  evidence = step.given.filter(fact => fact != honesty)
+  why = "with {@premises(evidence)}, {judgment(name, statement, evidence)}"
+  "But {name} couldn’t be {predicate(honesty.quality)}: {why}."
 }
 
 // Says why the facts in `evidence` make the statement true or false.

@@ -54,24 +54,10 @@ test "suspects with the same alibi share it, and an unsettled suspect isn't accu
   ]
 }
 
-test "a step can lead from a speaker to what they said, or to too few liars" {
+test "a step can find too few liars" {
   sample = settled_puzzle()
   story = sample_story()
   narrator = Narrator { puzzle: sample, story, mood: :supposed }
-  unpacked = Step {
-    clue: :statement(ben),
-    given: [lying(ben), innocent(ben)],
-    outcome: :finds([truthful(ada)]),
-  }
-
-  expect narrator.sentence(unpacked)
-    == "With Ben lying and Ben innocent, Ben’s statement must fail, so Ada would be telling the truth."
-
-  trusted = Step { clue: :statement(ben), given: [truthful(ben)], outcome: :finds([lying(ada)]) }
-
-  expect narrator.sentence(trusted)
-    == "With Ben truthful, Ben’s statement must hold, so Ada would be lying."
-
   too_few = Step {
     clue: :liar_count,
     given: [truthful(ada), truthful(ben), truthful(cleo)],

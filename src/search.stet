@@ -49,21 +49,6 @@ fn Knowledge.judge_joined(self, first: Fact, connective: Connective, second: Fac
   Judgment { is_true: connective.is_true(a, b), given: [as_known(first, a), as_known(second, b)] }
 }
 
-// Lists each way for a statement to be true, or to be false, as one fact for each of its parts.
-fn ways(statement: Statement, is_true: Bool) -> List<List<Fact>> {
-  match statement {
-    :plain(fact) => [[as_known(fact, is_true)]]
-    :joined(first, connective, second) => [
-      (true, true),
-      (true, false),
-      (false, true),
-      (false, false),
-    ]
-      .filter(((a, b)) => connective.is_true(a, b) == is_true)
-      .map(((a, b)) => [as_known(first, a), as_known(second, b)])
-  }
-}
-
 // Reasons from a statement's parts to its speaker, who may already be known as the opposite.
 fn Knowledge.judge_speaker(self, speaker: Suspect, statement: Statement) -> Step? {
   judgment = try @judge(statement)
@@ -78,20 +63,6 @@ fn Knowledge.judge_speaker(self, speaker: Suspect, statement: Statement) -> Step
     }
     some(true) => none
   }
-}
-
-// Reasons from a speaker's honesty to the parts of their statement, if that leaves only one way.
-fn Knowledge.unpack(self, speaker: Suspect, statement: Statement) -> Step? {
-  is_lying = try @is_lying[speaker]
-  all_ways = ways(statement, not is_lying)
-  [way] = all_ways.filter(way => way.all(fact => @truth_of(fact) != false)) else return none
-  findings = way.filter(fact => @truth_of(fact) is none)
-  if findings.is_empty() { return none }
-
-  var given: List<Fact> = [honesty_fact(speaker, is_lying)]
-  if all_ways.size > 1 { given.append(way.filter(fact => @truth_of(fact) == true)) }
-
-  Step { clue: :statement(speaker), given, outcome: :finds(findings) }
 }
 
 // Compares the known liars, or the known truth-tellers, with how many the rule allows.
@@ -110,10 +81,11 @@ fn Knowledge.count(self, puzzle: Puzzle, is_lying: Bool) -> Step? {
 }
 
 // The steps that are easier to follow come first, since the search prefers them in a tie.
+// None needs to lead from a speaker to what they said. A speaker's honesty is known either from
+// their statement, which then has nothing to add, or from the count, which settles everyone.
 fn Knowledge.next_steps(self, puzzle: Puzzle) -> List<Step> {
   speakers = puzzle.suspects()
   speakers.filter_map(speaker => @judge_speaker(speaker, puzzle.statements[speaker]))
-    + speakers.filter_map(speaker => @unpack(speaker, puzzle.statements[speaker]))
     + [true, false].filter_map(is_lying => @count(puzzle, is_lying))
 }
 

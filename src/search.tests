@@ -27,24 +27,6 @@ test "can't show what isn't forced" {
   expect shortest_argument(unsettled_puzzle(), ada, :facts([lying(each(ada, ben))])) is none
 }
 
-test "reasons back from a speaker to what they said" {
-  knowledge = Knowledge { culprit: ada, is_lying: [true, false, none, none, none, none] }
-  promise = Statement.joined(guilty(ada), :if_then, lying(cleo))
-  expect knowledge.unpack(ben, promise) == Step {
-    clue: :statement(ben),
-    given: [truthful(ben), guilty(ada)],
-    outcome: :finds([lying(cleo)]),
-  }
-
-  expect knowledge.unpack(ada, :joined(lying(cleo), :one_or_both, truthful(dev))) == Step {
-    clue: :statement(ada),
-    given: [lying(ada)],
-    outcome: :finds([truthful(cleo), lying(dev)]),
-  }
-
-  expect knowledge.unpack(ada, :joined(lying(cleo), :both, truthful(dev))) is none
-}
-
 // The statements may be anything, such as a paradox or a remark about someone who isn't there.
 test "whatever it finds is sound" (
   statements: [Statement; 6],
