@@ -47,6 +47,7 @@ fn save_page(folder: Path, edition: Edition, page_name: Str, svg: Str) -> Path {
 fn deliver(edition: Edition, options: Options) {
   // With --text nothing is saved. Without it, the text that has the answer is never made.
   claim if options.text { io.save never called and io.make_folders never called }
+  claim never uses files except [io.save, io.make_folders]
   claim if not options.text { plain_text never called }
 
   // Any other way to print would end the program on the spot if it failed.
@@ -64,6 +65,10 @@ fn deliver(edition: Edition, options: Options) {
 }
 
 fn main() -> u8 {
+  // What `deliver` claims holds for the whole run.
+  claim never uses files except [deliver]
+  claim before deliver(_, given) { cli.read<Options> returned given }
+
   options = cli.read<Options>("whodunit") catch e { return cli.report(e) }
   deliver(choose_edition(options), options) catch e { return io.report(1, "whodunit: {e}") }
 

@@ -17,6 +17,15 @@ pub data Account { culprit: Suspect, liars: SuspectBits }
 
 pub fn Account.is_liar(self, suspect: Suspect) -> Bool { ((@liars >> suspect) & 1) == 1 }
 
+// Any set of liars has its bits, so trying every account leaves out no combination.
+pub proof fn any_suspects_can_be_the_liars(culprit: Suspect, is_lying: [Bool; max_suspects]) {
+  claim any liars: SuspectBits {
+    every suspect: Suspect {
+      Account { culprit, liars }.is_liar(suspect) == is_lying[suspect]
+    }
+  }
+}
+
 pub fn Account.liar_count(self) -> Int {
   claim result == range_list(0, max_suspects).count(suspect => @is_liar(suspect))
 
@@ -103,6 +112,10 @@ pub fn Puzzle.clues(self) -> List<Clue> {
 
 // Reports whether the account's culprit and liars are all in the lineup.
 pub fn Puzzle.covers(self, account: Account) -> Bool {
+  claim result
+    == (account.culprit < @statements.size
+      and every suspect in @statements.size..max_suspects { not account.is_liar(suspect) })
+
   account.culprit < @size() and account.liars < 1 << @size()
 }
 
