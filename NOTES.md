@@ -9,9 +9,20 @@
   and at least one doesn't.
 - **May a flawed case number change?** I took it that it may not. In about one seed in 12 with three
   suspects, and one in 200 with more, someone confesses in other words (32-3-1) or two statements
-  mean the same (182-5-3). Such a puzzle still has one answer and a sound key. A new puzzle skips the
-  seed, but `--seed` still makes it, so that its key isn't lost. So a columnist who uses the week's
-  number as the seed will meet them. The alternative is to mend the maker, and change those cases.
+  mean the same (182-5-3). Such a puzzle still has one answer and a sound key. A new puzzle skips
+  the seed, but `--seed` still makes it, so that its key isn't lost. So a columnist who uses the
+  week's number as the seed will meet them. The alternative is to mend the maker, and change those
+  cases.
+- **May a key's wording change?** One key in 100 or so says "Now the liars can be named", and then
+  that the clues don't settle all of them, as 31-4-2 does. It accuses nobody wrongly, and is left as
+  it is because a case number keeps its text. The alternative is "Now some of the liars can be
+  named" there.
+- **Does every statement have to be needed?** The spec doesn't ask for that. The key uses them all,
+  but in most puzzles one could be left out and there would still be just one possible culprit.
+- **Do the pages have to fit in any font?** They name Helvetica, Arial or Liberation Sans, and
+  Georgia, Liberation Serif or Times for the title. In the wider DejaVu, words touch the edges of
+  their bubbles and the title touches the cake. The alternative is to embed a font, or to draw
+  letters as outlines.
 
 ## Rules that must always hold
 1. Exactly one suspect can be guilty under the printed rule, and the key names that one.
@@ -33,7 +44,8 @@
   else or by turning an "if" around.
 - Everyone is mentioned, at least one suspect is forced to be lying, and the eliminations use every
   statement and the count of liars.
-- Once a culprit is supposed, the key needs no second guess. Puzzles that would need one are dropped.
+- Once a culprit is supposed, the key needs no second guess. Puzzles that would need one are
+  dropped.
 - Under a false supposition, the key only says that someone "would be" lying.
 - Suspects who are ruled out by the very same steps share a section of the key.
 - The suspects' initials run from A. Names and faces have no bearing on the answer.

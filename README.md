@@ -17,7 +17,7 @@ rules out each innocent suspect by a short contradiction, and then names those w
 | `--out FOLDER` | Where to save case-NUMBER-puzzle.svg and case-NUMBER-key.svg, if not in the current folder |
 | `--text` | Prints both pages as text, with a form feed between them, and saves nothing |
 
-It exits with 2 for a wrong option, and with 1 if it can't save or print.
+It exits with 2 for a wrong option, and with 1 if it can't save or print the puzzle.
 [test/seed-1.txt](test/seed-1.txt) is a whole puzzle with its key.
 
 ## How far to trust it
@@ -55,6 +55,8 @@ code that draws the puzzle's page never calls the functions that say whether a s
   reader solves puzzles of every size from their printed words alone. It checks the key's headings,
   each step's premises, reason and findings, and the whole answer.
 - That no argument that uses one clue at a time is shorter than the key's, against a slow model.
+- That a kill, a power cut or a failing disk never leaves a puzzle without its key, and that `--out`
+  reaches a folder however it's named.
 - That the search finds a puzzle at every size, and that puzzles keep the other rules in NOTES.md.
 - That a case number goes on making the same text, faces and pages. src/edition.tests pins 22 seeds
   at each of the 14 sizes.

@@ -155,7 +155,7 @@ fn repeats_someone(puzzle: Puzzle, speaker: Suspect) -> Bool {
   )
 }
 
-// The title's question has an answer, and every clue plays a part in finding the culprit.
+// The title's question has an answer, and the eliminations use every clue.
 fn is_worth_printing(key: Key) -> Bool {
   used = key.eliminations.flat_map(argument => argument.steps.map(step => step.clue))
   not key.solution.suspects_found(:lying).is_empty()
