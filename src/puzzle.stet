@@ -145,11 +145,27 @@ pub fn Puzzle.allows(self, account: Account) -> Bool {
   // The printed count is exactly the number of false statements.
   claim if result {
     @statements.count(statement => not statement.holds(account)) == @liar_count
+  } by {
+    if result { each_liar_has_a_false_statement(@statements, account) }
   }
 
   @covers(account)
     and @agrees(:liar_count, account)
     and every speaker in 0..@size() { @agrees(:statement(speaker), account) }
+}
+
+proof fn each_liar_has_a_false_statement(statements: [Statement], account: Account) {
+  require statements.size <= max_suspects
+  require every speaker, statement in statements {
+    account.is_liar(speaker) == not statement.holds(account)
+  }
+
+  claim statements.count(statement => not statement.holds(account))
+    == range_list(0, statements.size).count(suspect => account.is_liar(suspect))
+
+  if not statements.is_empty() {
+    each_liar_has_a_false_statement(statements[..statements.size - 1], account)
+  }
 }
 
 // Returns every combination of a culprit and a set of liars that `is_wanted` accepts.
