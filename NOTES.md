@@ -1,12 +1,6 @@
 # Notes
 
 ## Open questions about the spec
-- **What is "a separate page"?** SVG has no pages, so the puzzle and its key are two A4 files. The
-  columnist can then run the key a week later.
-- **Do the liars have to be unique?** The spec only asks for a unique culprit, so some puzzles leave
-  a few speakers unsettled, and the key says so.
-- **How many is "a few"?** Three to six, which is what fits on a page. At least one of them lies,
-  and at least one doesn't.
 - **May a flawed case number change?** I took it that it may not. In about one seed in 12 with three
   suspects, and one in 200 with more, someone confesses in other words (32-3-1) or two statements
   mean the same (182-5-3). Such a puzzle still has one answer and a sound key. A new puzzle skips
@@ -17,12 +11,6 @@
   that the clues don't settle all of them, as 31-4-2 does. It accuses nobody wrongly, and is left as
   it is because a case number keeps its text. The alternative is "Now some of the liars can be
   named" there.
-- **Does every statement have to be needed?** The spec doesn't ask for that. The key uses them all,
-  but in most puzzles one could be left out and there would still be just one possible culprit.
-- **Do the pages have to fit in any font?** They name Helvetica, Arial or Liberation Sans, and
-  Georgia, Liberation Serif or Times for the title. In the wider DejaVu, words touch the edges of
-  their bubbles and the title touches the cake. The alternative is to embed a font, or to draw
-  letters as outlines.
 
 ## Rules that must always hold
 1. Exactly one suspect can be guilty under the printed rule, and the key names that one.
@@ -35,6 +23,11 @@
 7. The same options make the same puzzle, so a lost key can be made again.
 
 ## Other rules
+- The puzzle and its key are two files, each an A4 page.
+- There are three to six suspects. At least one of them lies, and at least one doesn't.
+- Some suspects' honesty may be unsettled, and the key then says so.
+- A statement needn't be essential to finding the culprit.
+- The pages need fit only in the fonts that they name.
 - Each suspect makes one statement, and lies if it's false as a whole. The culprit may be truthful.
 - An "if" is false only when its first part is true and its second is false. The page says so.
 - A puzzle has at least one plain statement. With four or more suspects it also has an "and", an

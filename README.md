@@ -20,6 +20,10 @@ rules out each innocent suspect by a short contradiction, and then names those w
 It exits with 2 for a wrong option, and with 1 if it can't save or print the puzzle.
 [test/seed-1.txt](test/seed-1.txt) is a whole puzzle with its key.
 
+The pages are only made to fit in the fonts that they name: Helvetica, Arial or Liberation Sans, and
+for the title Georgia, Liberation Serif or Times New Roman. Georgia hasn't been tried. In a wider
+font, such as DejaVu, words may touch the edges of their bubbles.
+
 ## How far to trust it
 **Proved,** of the puzzle before it's put into words:
 - Exactly one suspect can be guilty, over every combination of culprit and liars, and the solution
@@ -67,7 +71,7 @@ code that draws the puzzle's page never calls the functions that say whether a s
   shows the right faces, with the culprit's by the answer.
 - That words and pictures stay inside the margins and clear of each other, in type of 10 px or more.
   That's by Helvetica's widths, which Arial and Liberation Sans share, and by an estimate for the
-  title. Another font may not fit.
+  title.
 
 The scripts in test/ need python3.
 
