@@ -62,6 +62,19 @@ test "a case that was printed with an echo can still be made again" with scenari
   })
 }
 
+// In case 31-4-2, the clues don't settle whether Bilal or Delia lies.
+test "a key that can't name every liar doesn't promise to, in its text or on its page"
+    with scenarios {
+  with_tool(() => {
+    closing = "That leaves Chen. Now some of the liars can be named."
+    expect run_command("--seed 31 --text").stdout.contains("\n{closing}\n")
+
+    expect run_command("--seed 31").exit_code == 0
+    key = read_file("case-31-4-2-key.svg") else panic("it wasn't saved")
+    expect key.contains(">{closing}<")
+  })
+}
+
 test "an impossible request is refused" with scenarios {
   (arguments, complaint) = each(
     ("--suspects 2", "--suspects"),
