@@ -109,6 +109,11 @@ test "a reader objects to the wrong names or count among the unsettled" {
   expect check_misprinted(31, "Of Bilal and Delia, exactly one is", wrong) fails Objection { .. }
 }
 
+test "a reader objects to a key that promises too many of the liars, or too few" {
+  expect check_misprinted(31, "Now some of the liars", "Now the liars") fails Objection { .. }
+  expect check_misprinted(1, "Now the liars", "Now some of the liars") fails Objection { .. }
+}
+
 test "a reader objects to a wrong reason for a right finding" {
   (right, wrong) = each(
     ("both parts of Caleb’s “and” hold", "one part of Caleb’s “and” fails"),

@@ -331,7 +331,8 @@ pub fn Reader.check_key(self, page: Str) {
   insist(cleared.sorted() == @names.filter(name => name != culprit), page)
 
   closing = paragraphs[paragraphs.size - 2].lines()
-  insist(closing[0] == "That leaves {culprit}. Now the liars can be named.", closing[0])
+  promised = if fitting.size == 1 { "the liars" } else { "some of the liars" }
+  insist(closing[0] == "That leaves {culprit}. Now {promised} can be named.", closing[0])
   shown = @check_steps(culprit, closing[1..], :actual)
   @check_answer(paragraphs[paragraphs.size - 1], fitting, shown)
 }

@@ -1,7 +1,7 @@
 // Puts a key into English, with one sentence for each step.
 import ./argument { Step }
 import ./key { Key }
-import ./puzzle { Connective, Fact, Puzzle, Quality, Statement, Suspect }
+import ./puzzle { Account, Connective, Fact, Puzzle, Quality, Statement, Suspect }
 import ./story { Story }
 import ./wording { is_or_are, number_word }
 
@@ -11,10 +11,25 @@ pub data Section { suspects: List<Suspect>, heading: Text, premise: Text, steps:
 pub data Reasoning { eliminations: List<Section>, closing: Section, answer: List<Text> }
 
 pub fn reasoning(key: Key, story: Story) -> Reasoning {
+  // It promises the liars just when nobody who could be lying is missing from the answer's list.
+  claim (result.closing.premise == "Now the liars can be named.") == finds_every_liar(key)
+  claim (result.closing.premise == "Now some of the liars can be named.")
+    == any suspect in 0..key.puzzle().size() { key.solution.verdict(suspect) == :unsettled }
+
   Reasoning {
     eliminations: eliminations(key, story),
     closing: closing(key, story),
     answer: answer(key, story),
+  }
+}
+
+spec fn finds_every_liar(key: Key) -> Bool {
+  every account: Account {
+    every suspect: Suspect {
+      if key.puzzle().allows(account) and account.is_liar(suspect) {
+        key.solution.verdict(suspect) == :lying
+      }
+    }
   }
 }
 
