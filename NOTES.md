@@ -7,10 +7,6 @@
   the seed, but `--seed` still makes it, so that its key isn't lost. So a columnist who uses the
   week's number as the seed will meet them. The alternative is to mend the maker, and change those
   cases.
-- **May a key's wording change?** One key in 100 or so says "Now the liars can be named", and then
-  that the clues don't settle all of them, as 31-4-2 does. It accuses nobody wrongly, and is left as
-  it is because a case number keeps its text. The alternative is "Now some of the liars can be
-  named" there.
 
 ## Rules that must always hold
 1. Exactly one suspect can be guilty under the printed rule, and the key names that one.
@@ -21,11 +17,13 @@
    the reader doesn't know yet.
 6. The puzzle's page doesn't give the answer away.
 7. The same options make the same puzzle, so a lost key can be made again.
+8. A key says "Now the liars can be named" just when it goes on to name every liar.
 
 ## Other rules
 - The puzzle and its key are two files, each an A4 page.
 - There are three to six suspects. At least one of them lies, and at least one doesn't.
-- Some suspects' honesty may be unsettled, and the key then says so.
+- Some suspects' honesty may be unsettled. The key then says "Now some of the liars can be named",
+  and ends by saying who is unsettled.
 - A statement needn't be essential to finding the culprit.
 - The pages need fit only in the fonts that they name.
 - Each suspect makes one statement, and lies if it's false as a whole. The culprit may be truthful.

@@ -37,6 +37,9 @@ These take the meaning of a statement as given, and don't say that a puzzle is e
 
 **Also proved:**
 - Both kinds of "or" statement end with "or both" or "but not both", as fits.
+- A key's closing says "Now the liars can be named" just when everyone who could be lying is found
+  to be, and "Now some of the liars can be named" just when someone is unsettled. Putting that
+  sentence and the liars' names in the text and on the page is only tested.
 - A seed gives the same names, story and faces whatever the count of liars, which changes the
   puzzle. Putting them on the page is only tested.
 - `--text` saves nothing.

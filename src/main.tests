@@ -4,9 +4,19 @@ import server/scenarios { CommandResult, power_loss, read_file, run_command, wri
 fn with_tool(scene: fn()) { scenarios.run(main, autostart: false, scene) }
 
 const seed_1: [u8] = embed "../test/seed-1.txt"
+const case_31_4_2: [u8] = embed "../test/case-31-4-2.txt"
+const case_11_3_2: [u8] = embed "../test/case-11-3-2.txt"
 
 test "a seed always makes the same puzzle" with scenarios {
-  with_tool(() => { expect run_command("--text --seed 1").stdout.bytes == seed_1 })
+  (arguments, text) = each(
+    ("--seed 1", seed_1),
+    ("--seed 31", case_31_4_2),
+    ("--seed 11 --suspects 3 --liars 2", case_11_3_2),
+  )
+
+  with_tool(() => {
+    expect run_command("--text {arguments}").stdout.bytes == text
+  })
 }
 
 test "each run makes a new puzzle, and its case number makes it again" with scenarios {

@@ -57,7 +57,11 @@ fn closing(key: Key, story: Story) -> Section {
   Section {
     suspects: [key.solution.culprit],
     heading: "That leaves {story.people[key.solution.culprit].name}",
-    premise: "Now the liars can be named.",
+    premise: if key.solution.suspects_found(:unsettled).is_empty() {
+      "Now the liars can be named."
+    } else {
+      "Now some of the liars can be named."
+    },
     steps: key.closing.steps.map(step => narrator.sentence(step)),
   }
 }
