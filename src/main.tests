@@ -6,6 +6,8 @@ fn with_tool(scene: fn()) { scenarios.run(main, autostart: false, scene) }
 const seed_1: [u8] = embed "../test/seed-1.txt"
 const case_31_4_2: [u8] = embed "../test/case-31-4-2.txt"
 const case_11_3_2: [u8] = embed "../test/case-11-3-2.txt"
+const case_32_3_1: [u8] = embed "../test/case-32-3-1.txt"
+const case_5_5_2: [u8] = embed "../test/case-5-5-2.txt"
 
 test "a seed always makes the same puzzle" with scenarios {
   (arguments, text) = each(
@@ -69,6 +71,36 @@ test "a case that was printed with an echo can still be made again" with scenari
     text = run_command("--text --seed 182 --suspects 5 --liars 3").stdout
     expect text.contains("Astrid: “Chloe didn’t eat the cake, and Dario is lying.”")
     expect text.contains("Eric: “Dario is lying, and Chloe didn’t eat the cake.”")
+  })
+}
+
+fn warning_line(case_number: Str, flaw: Str) -> Text {
+  "whodunit: warning: in case {case_number}, {flaw}; try another seed\n"
+}
+
+test "a flawed case is printed as it always was, with a warning" with scenarios {
+  (arguments, text, case_number, flaw) = each(
+    ("--seed 32 --suspects 3 --liars 1", case_32_3_1, "32-3-1", "Barry confesses"),
+    ("--seed 5 --suspects 5", case_5_5_2, "5-5-2", "Dora and Edith say the same thing"),
+  )
+
+  with_tool(() => {
+    result = run_command("{arguments} --text")
+    expect result.exit_code == 0 and result.stdout.bytes == text
+    expect result.stderr == warning_line(case_number, flaw)
+  })
+}
+
+test "a flawed case is saved as it always was, with a warning" with scenarios {
+  edition = make_edition(Recipe { seed: 47, suspect_count: 4, liar_count: 1 })
+  with_tool(() => {
+    expect run_command("--seed 47 --liars 1 --out week") == CommandResult {
+      stdout: "week/case-47-4-1-puzzle.svg\nweek/case-47-4-1-key.svg\n",
+      stderr: warning_line("47-4-1", "Astrid and Diego say the same thing"),
+    }
+
+    expect read_file("week/case-47-4-1-puzzle.svg") == edition.puzzle_svg()
+    expect read_file("week/case-47-4-1-key.svg") == edition.key_svg()
   })
 }
 
