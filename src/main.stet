@@ -69,6 +69,16 @@ fn main() -> u8 {
   claim never uses files except [deliver]
   claim before deliver(_, given) { cli.read<Options> returned given }
 
+  // It warns just when a puzzle has been delivered in which someone confesses or repeats another.
+  claim before io.print_error(_) { deliver returned _ }
+  claim after deliver(delivered, _) returned _ {
+    if nobody_confesses(delivered.key.puzzle()) and nobody_repeats_another(delivered.key.puzzle()) {
+      io.print_error never called
+    } else {
+      io.print_error called
+    }
+  }
+
   options = cli.read<Options>("whodunit") catch e { return cli.report(e) }
   deliver(choose_edition(options), options) catch e { return io.report(1, "whodunit: {e}") }
 

@@ -1,5 +1,6 @@
 // These tests run the real main on a simulated machine.
 import server/scenarios { CommandResult, power_loss, read_file, run_command, write_file }
+import ./reader { read_puzzle }
 
 fn with_tool(scene: fn()) { scenarios.run(main, autostart: false, scene) }
 
@@ -101,6 +102,36 @@ test "a flawed case is saved as it always was, with a warning" with scenarios {
 
     expect read_file("week/case-47-4-1-puzzle.svg") == edition.puzzle_svg()
     expect read_file("week/case-47-4-1-key.svg") == edition.key_svg()
+  })
+}
+
+// Checks that a run warns of just the flaws that a reader finds in its words, and counts them.
+fn check_warnings(seed: Seed, suspects: SuspectCount, liars: LiarCount) -> Int {
+  result = run_command("--text --seed {seed} --suspects {suspects} --liars {liars}")
+  complaints = read_puzzle(result.stdout).complaints() catch e { panic("can't read {e.words}") }
+  expect result.exit_code == 0
+  expect result.stderr
+    == complaints.map(flaw => warning_line("{seed}-{suspects}-{liars}", flaw)).join("")
+  complaints.size
+}
+
+test "a year of each size warns of just the flaws that a reader finds" with scenarios {
+  suspects = each(3..=6)
+  liars = each(1..suspects)
+  with_tool(() => for week in 1..=52 { _ = check_warnings(week, suspects, liars) })
+}
+
+test "a case with a confession and an echo warns of both" with scenarios {
+  seed = each(191, 288, 502, 1190)
+  with_tool(() => { expect check_warnings(seed, 3, 2) == 2 })
+}
+
+test "a flawed case that can't be saved gives only its error" with scenarios {
+  with_tool(() => {
+    write_file("case-47-4-1-puzzle.svg/in-the-way", "")
+    result = run_command("--seed 47 --liars 1")
+    expect result.exit_code == 1 and result.stderr.lines().size == 1
+    expect result.stderr.contains("case-47-4-1-puzzle.svg")
   })
 }
 

@@ -111,6 +111,25 @@ fn Reader.fits_speech(self, speaker: Str, scenario: Scenario) -> Bool {
   @speeches[speaker].is_true(scenario) != scenario.liars.has(speaker)
 }
 
+// Says who confesses, and then who says the same as whom.
+pub fn Reader.complaints(self) -> List<Text> {
+  meanings = @names.map(name => @scenarios().filter(scenario => @speeches[name].is_true(scenario)))
+  var confessions = List<Text>(), echoes = List<Text>()
+  for at, name in @names {
+    if meanings[at].all(scenario => scenario.culprit == name) {
+      confessions.push("{name} confesses")
+    }
+
+    for later in at + 1..@names.size {
+      if meanings[at] == meanings[later] {
+        echoes.push("{name} and {@names[later]} say the same thing")
+      }
+    }
+  }
+
+  confessions + echoes
+}
+
 // A premise is "Ada lying", and a finding is "Ada would be lying" or "Ada is lying".
 type Voice = premise | supposed | actual
 

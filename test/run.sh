@@ -38,10 +38,28 @@ for run in into_closed_pipe with_no_output; do
   expect_exit 1 $run "$PROGRAM" --text
   expect_text err 'standard output'
 
+  # The error comes alone, though this case is flawed.
+  mv err only_error
+  expect_exit 1 $run "$PROGRAM" --seed 47 --liars 1 --text
+  cmp err only_error
+
   expect_exit 1 $run "$PROGRAM" --seed 1 --out $run
   expect_text err 'standard output'
   expect_text $run/case-1-4-2-puzzle.svg 'Exactly two of the four are lying.'
   expect_text $run/case-1-4-2-key.svg 'Ben ate the cake.'
+done
+
+errors_into_closed_pipe() { "$@" 2>&4; }
+with_no_error_stream() { "$@" 2>&-; }
+errors_onto_full_disk() { "$@" 2> /dev/full; }
+
+# A warning that can't be written changes nothing else.
+expect_exit 0 "$PROGRAM" --seed 47 --liars 1 --text
+expect_text err 'Astrid and Diego say the same thing'
+mv out flawed
+for run in errors_into_closed_pipe with_no_error_stream errors_onto_full_disk; do
+  expect_exit 0 $run "$PROGRAM" --seed 47 --liars 1 --text
+  cmp out flawed
 done
 
 mkdir home elsewhere
