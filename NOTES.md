@@ -1,12 +1,7 @@
 # Notes
 
 ## Open questions about the spec
-- **May a flawed case number change?** I took it that it may not. In about one seed in 12 with three
-  suspects, and one in 200 with more, someone confesses in other words (32-3-1) or two statements
-  mean the same (182-5-3). Such a puzzle still has one answer and a sound key. A new puzzle skips
-  the seed, but `--seed` still makes it, so that its key isn't lost. So a columnist who uses the
-  week's number as the seed will meet them. The alternative is to mend the maker, and change those
-  cases.
+None.
 
 ## Rules that must always hold
 1. Exactly one suspect can be guilty under the printed rule, and the key names that one.
@@ -18,6 +13,7 @@
 6. The puzzle's page doesn't give the answer away.
 7. The same options make the same puzzle, so a lost key can be made again.
 8. A key says "Now the liars can be named" just when it goes on to name every liar.
+9. A run that succeeds warns just when someone confesses or two statements mean the same.
 
 ## Other rules
 - The puzzle and its key are two files, each an A4 page.
@@ -33,6 +29,10 @@
 - Nobody confesses or talks about their own honesty, and no two suspects say the same thing. In a
   new puzzle, nobody confesses or repeats another in other words either, as by clearing everyone
   else or by turning an "if" around.
+- Warnings of confessions come first, in the suspects' order. Pairs follow, with the earlier suspect
+  named first, ordered by that suspect and then by the other. Three who say the same make three pairs.
+- Warnings come after the puzzle is saved or printed, and never on standard output or on a page. A
+  run that fails gives only its error.
 - Everyone is mentioned, at least one suspect is forced to be lying, and the eliminations use every
   statement and the count of liars.
 - Once a culprit is supposed, the key needs no second guess. Puzzles that would need one are

@@ -20,6 +20,13 @@ rules out each innocent suspect by a short contradiction, and then names those w
 It exits with 2 for a wrong option, and with 1 if it can't save or print the puzzle.
 [test/seed-1.txt](test/seed-1.txt) is a whole puzzle with its key.
 
+In a few cases, someone confesses in other words, or two statements mean the same. A run without
+`--seed` skips those. A seed that's given still makes its puzzle, with a line on standard error for
+each flaw. The exit code is still 0, even if that line can't be written.
+
+    whodunit: warning: in case 32-3-1, Barry confesses; try another seed
+    whodunit: warning: in case 5-5-2, Dora and Edith say the same thing; try another seed
+
 The pages are only made to fit in the fonts that they name: Helvetica, Arial or Liberation Sans, and
 for the title Georgia, Liberation Serif or Times New Roman. Georgia hasn't been tried. In a wider
 font, such as DejaVu, words may touch the edges of their bubbles.
@@ -45,6 +52,9 @@ These take the meaning of a statement as given, and don't say that a puzzle is e
 - `--text` saves nothing.
 - Without `--seed`, nobody confesses and no two statements mean the same, whatever their words.
   That's checked on every such run, by a check that's proved to drop just those puzzles.
+- A run warns just when it has saved or printed a puzzle with one of those flaws, and the list of
+  flaws has just the suspects and pairs at fault. That each gets one line, with the right words and
+  in the right order, is only tested.
 
 **Checked on every run,** which stops before it prints a key that fails: each step follows from one
 clue and from what's already known, each innocent suspect has an argument that ends in a

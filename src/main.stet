@@ -2,7 +2,7 @@
 import cli
 import io
 import ./edition { Edition, Recipe, Seed, make_edition }
-import ./maker { is_flawed, nobody_confesses, nobody_repeats_another }
+import ./maker { Flaw, flaws, nobody_confesses, nobody_repeats_another }
 import ./plain_text { plain_text }
 import ./puzzle { LiarCount, SuspectCount }
 
@@ -33,7 +33,7 @@ fn choose_edition(options: Options) -> Edition {
     seed = options.seed else Random.below(fresh_seeds)
     edition =
       make_edition(Recipe { seed, suspect_count: options.suspects, liar_count: options.liars })
-    if options.seed is not none or not is_flawed(edition.key.puzzle()) { return edition }
+    if options.seed is not none or flaws(edition.key.puzzle()).is_empty() { return edition }
   }
 }
 
@@ -64,6 +64,16 @@ fn deliver(edition: Edition, options: Options) {
   io.write_stdout("{puzzle_path}\n{key_path}\n")
 }
 
+fn warning(edition: Edition, flaw: Flaw) -> Text {
+  people = edition.story.people
+  what = match flaw {
+    :confession(speaker) => "{people[speaker].name} confesses"
+    :echo(earlier, later) => "{people[earlier].name} and {people[later].name} say the same thing"
+  }
+
+  "whodunit: warning: in case {edition.case_number}, {what}; try another seed"
+}
+
 fn main() -> u8 {
   // What `deliver` claims holds for the whole run.
   claim never uses files except [deliver]
@@ -80,7 +90,9 @@ fn main() -> u8 {
   }
 
   options = cli.read<Options>("whodunit") catch e { return cli.report(e) }
-  deliver(choose_edition(options), options) catch e { return io.report(1, "whodunit: {e}") }
+  edition = choose_edition(options)
+  deliver(edition, options) catch e { return io.report(1, "whodunit: {e}") }
+  for flaw in flaws(edition.key.puzzle()) { io.print_error(warning(edition, flaw)) }
 
   0
 }

@@ -129,30 +129,87 @@ pub spec fn nobody_repeats_another(puzzle: Puzzle) -> Bool {
   }
 }
 
-// Reports whether someone confesses, or repeats another, in other words. The maker only looks at
-// the words, and can't be made stricter without changing what some printed case numbers make.
-pub fn is_flawed(puzzle: Puzzle) -> Bool {
-  claim result == not (nobody_confesses(puzzle) and nobody_repeats_another(puzzle))
+pub type Flaw = confession(Suspect) | echo(Suspect, Suspect)
 
-  puzzle.suspects().any(speaker => confesses(puzzle, speaker) or repeats_someone(puzzle, speaker))
+// Lists who confesses, and then who repeats another, in other words. The maker only looks at the
+// words, and can't be made stricter without changing what some printed case numbers make.
+pub fn flaws(puzzle: Puzzle) -> List<Flaw> {
+  claim result.is_empty() == (nobody_confesses(puzzle) and nobody_repeats_another(puzzle))
+  claim every flaw: Flaw { result.has(flaw) == has_flaw(puzzle, flaw) }
+
+  var found = List<Flaw>()
+  for speaker in 0..puzzle.size() {
+    invariant every flaw: Flaw {
+      found.has(flaw) == (has_flaw(puzzle, flaw) and flaw is :confession(who) and who < speaker)
+    }
+
+    if confesses(puzzle, speaker) { found.push(:confession(speaker)) }
+  }
+
+  for earlier in 0..puzzle.size() {
+    invariant has_flaws_before(puzzle, found, earlier, 0)
+
+    for later in earlier + 1..puzzle.size() {
+      invariant has_flaws_before(puzzle, found, earlier, later)
+
+      if say_the_same(puzzle, earlier, later) { found.push(:echo(earlier, later)) }
+    }
+  }
+
+  proof only_flaws_break_the_rules(puzzle, found)
+  found
+}
+
+spec fn has_flaw(puzzle: Puzzle, flaw: Flaw) -> Bool {
+  said = puzzle.statements
+  match flaw {
+    :confession(speaker) => speaker < said.size and every account: Account {
+      if puzzle.covers(account) and said[speaker].holds(account) { account.culprit == speaker }
+    }
+    :echo(earlier, later) => earlier < later < said.size and every account: Account {
+      if puzzle.covers(account) { said[earlier].holds(account) == said[later].holds(account) }
+    }
+  }
+}
+
+// `found` has every confession, and the echoes that come before this pair.
+spec fn has_flaws_before(puzzle: Puzzle, found: [Flaw], earlier: Int, later: Int) -> Bool {
+  every flaw: Flaw {
+    found.has(flaw)
+      == (has_flaw(puzzle, flaw)
+        and if flaw is :echo(one, other) { one < earlier or (one == earlier and other < later) })
+  }
+}
+
+proof fn only_flaws_break_the_rules(puzzle: Puzzle, found: [Flaw]) {
+  require every flaw: Flaw { found.has(flaw) == has_flaw(puzzle, flaw) }
+  claim found.is_empty() == (nobody_confesses(puzzle) and nobody_repeats_another(puzzle))
+
+  prove nobody_confesses(puzzle)
+    == every speaker: Suspect { not has_flaw(puzzle, :confession(speaker)) }
+  prove nobody_repeats_another(puzzle) == every earlier: Suspect {
+    every later: Suspect { not has_flaw(puzzle, :echo(earlier, later)) }
+  }
+
+  prove if not found.is_empty() { has_flaw(puzzle, found[0]) }
 }
 
 fn confesses(puzzle: Puzzle, speaker: Suspect) -> Bool {
   require speaker < puzzle.statements.size
+  claim result == has_flaw(puzzle, :confession(speaker))
 
   said = puzzle.statements[speaker]
   accounts_where(account => puzzle.covers(account))
     .all(account => account.culprit == speaker or not said.holds(account))
 }
 
-fn repeats_someone(puzzle: Puzzle, speaker: Suspect) -> Bool {
-  require speaker < puzzle.statements.size
+fn say_the_same(puzzle: Puzzle, earlier: Suspect, later: Suspect) -> Bool {
+  require earlier < later < puzzle.statements.size
+  claim result == has_flaw(puzzle, :echo(earlier, later))
 
-  said = puzzle.statements[speaker]
-  accounts = accounts_where(account => puzzle.covers(account))
-  puzzle.statements[..speaker].any(
-    earlier => accounts.all(account => earlier.holds(account) == said.holds(account))
-  )
+  said = puzzle.statements
+  accounts_where(account => puzzle.covers(account))
+    .all(account => said[earlier].holds(account) == said[later].holds(account))
 }
 
 // The title's question has an answer, and the eliminations use every clue.

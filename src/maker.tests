@@ -1,5 +1,5 @@
 import ./puzzle { max_suspects, min_suspects }
-import ./samples { ada, ben, cleo, guilty, innocent, lying, settled_puzzle, truthful }
+import ./samples { ada, ben, cleo, dev, guilty, innocent, lying, settled_puzzle, truthful }
 
 fn key_for(seed: Int, suspect_count: SuspectCount, liar_count: LiarCount) -> Key {
   var rng = random.new(seed)
@@ -96,6 +96,19 @@ test "swapping the parts of an and or an or says the same thing, but not those o
     :plain(guilty(ada)),
   ]
 
-  expect is_flawed(Puzzle { statements, liar_count: 1 }) == (connective != :if_then)
-  expect not is_flawed(settled_puzzle())
+  expect flaws(Puzzle { statements, liar_count: 1 }).is_empty() == (connective == :if_then)
+  expect flaws(settled_puzzle()).is_empty()
+}
+
+test "confessions come first, and then every pair, by its earlier suspect and then by the other" {
+  statements = [ben, ben, dev, dev, ben].map(accused => Statement.plain(guilty(accused)))
+  eva = 4
+  expect flaws(Puzzle { statements, liar_count: 1 }) == [
+    :confession(ben),
+    :confession(dev),
+    :echo(ada, ben),
+    :echo(ada, eva),
+    :echo(ben, eva),
+    :echo(cleo, dev),
+  ]
 }
