@@ -180,6 +180,16 @@ test "saves the pages, and says where" with scenarios {
   })
 }
 
+test "a page's name has one slash before it, however many the folder's ends with" with scenarios {
+  (folder, printed) = each(("week/", "week/"), ("week//", "week/"), ("/", "/"), ("///", "/"))
+  with_tool(() => {
+    expect run_command("--seed 1 --out {folder}")
+      == CommandResult { stdout: "{printed}case-1-4-2-puzzle.svg\n{printed}case-1-4-2-key.svg\n" }
+    expect read_file("{printed}case-1-4-2-puzzle.svg") is not none
+    expect read_file("{printed}case-1-4-2-key.svg") is not none
+  })
+}
+
 test "saving again replaces the same case in the current folder, and leaves others alone"
     with scenarios {
   with_tool(() => {

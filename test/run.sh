@@ -76,6 +76,10 @@ for start in . .. "$PWD" link ../elsewhere "$PWD/link"; do
   done
 done
 
+latin_1=$(printf 'caf\351')
+expect_exit 0 "$PROGRAM" --seed 1 --out "$latin_1"
+printf '%s/case-1-4-2-%s.svg\n' "$latin_1" puzzle "$latin_1" key | cmp - out
+
 # A link that the user didn't name isn't followed.
 echo precious > ../elsewhere/diary
 ln -s ../elsewhere/diary case-1-4-2-key.svg
