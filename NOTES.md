@@ -44,3 +44,6 @@ None.
 - Saving replaces files that have the same case number, which hold the same puzzle.
 - The key is saved before the puzzle, and their names are printed once both are saved. A run that
   fails may leave a key without its puzzle, but not a puzzle without its key.
+- A saved page's name is printed with one slash before the file's name, however many the folder's
+  ends with. The folder's name is printed byte for byte, even if it isn't UTF-8, except that a "/."
+  step in it is left out.

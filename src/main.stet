@@ -1,6 +1,7 @@
 // whodunit [--seed N] [--suspects N] [--liars N] [--out FOLDER | --text]
 import cli
 import io
+import system
 import ./edition { Edition, Recipe, Seed, make_edition }
 import ./maker { Flaw, flaws, nobody_confesses, nobody_repeats_another }
 import ./plain_text { plain_text }
@@ -44,6 +45,15 @@ fn save_page(folder: Path, edition: Edition, page_name: Str, svg: Str) -> Path {
   path
 }
 
+// A page's name as the shell would take it, even if the folder's isn't UTF-8.
+fn printed_name(page: Path) -> List<u8> {
+  shown = page.display()
+  (folder, some(file)) = shown.cut_last('/') else panic("a page is saved in a folder")
+  var trimmed = folder
+  while trimmed.strip_suffix("/") is some(shorter) { trimmed = shorter }
+  system.raw_name_bytes("{trimmed}/{file}")
+}
+
 fn deliver(edition: Edition, options: Options) {
   // With --text nothing is saved. Without it, the text that has the answer is never made.
   claim if options.text { io.save never called and io.make_folders never called }
@@ -61,7 +71,7 @@ fn deliver(edition: Edition, options: Options) {
   // The key is saved first, so that a run that's cut short never leaves a puzzle without one.
   key_path = save_page(folder, edition, "key", edition.key_svg())
   puzzle_path = save_page(folder, edition, "puzzle", edition.puzzle_svg())
-  io.write_stdout("{puzzle_path}\n{key_path}\n")
+  io.write_stdout(concat([printed_name(puzzle_path), "\n", printed_name(key_path), "\n"]))
 }
 
 fn warning(edition: Edition, flaw: Flaw) -> Text {
