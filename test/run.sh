@@ -27,6 +27,9 @@ expect_text err 'has to be less than'
 expect_exit 0 "$PROGRAM" --help
 expect_text out usage
 
+onto_full_disk() { "$@" > /dev/full; }
+expect_exit 1 onto_full_disk "$PROGRAM" --help
+
 # Nobody reads what's written to descriptor 4.
 mkfifo pipe
 exec 3<> pipe 4> pipe 3<&-
