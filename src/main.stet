@@ -89,6 +89,11 @@ fn main() -> u8 {
   claim never uses files except [deliver]
   claim before deliver(_, given) { cli.read<Options> returned given }
 
+  // cli never prints the help itself, since that would end the program on the spot if it failed.
+  claim never uses Console except [io.write_stdout, cli.read, cli.report]
+  claim before cli.read<Options>(prints_help: prints) { not prints }
+  claim before cli.report(stop) { stop.reason != :help }
+
   // It warns just when a puzzle has been delivered in which someone confesses or repeats another.
   claim before io.print_error(_) { deliver returned _ }
   claim after deliver(delivered, _) returned _ {

@@ -27,19 +27,19 @@ expect_text err 'has to be less than'
 expect_exit 0 "$PROGRAM" --help
 expect_text out usage
 
-onto_full_disk() { "$@" > /dev/full; }
-expect_exit 1 onto_full_disk "$PROGRAM" --help
-
 # Nobody reads what's written to descriptor 4.
 mkfifo pipe
 exec 3<> pipe 4> pipe 3<&-
 into_closed_pipe() { "$@" >&4; }
 with_no_output() { "$@" >&-; }
+onto_full_disk() { "$@" > /dev/full; }
 
 # If it can't print, it says so, and both pages are saved all the same.
-for run in into_closed_pipe with_no_output; do
-  expect_exit 1 $run "$PROGRAM" --text
-  expect_text err 'standard output'
+for run in into_closed_pipe with_no_output onto_full_disk; do
+  for option in --help -h --text; do
+    expect_exit 1 $run "$PROGRAM" $option
+    expect_text err 'standard output'
+  done
 
   # The error comes alone, though this case is flawed.
   mv err only_error
