@@ -17,7 +17,7 @@ rules out each innocent suspect by a short contradiction, and then names those w
 | `--out FOLDER` | Where to save case-NUMBER-puzzle.svg and case-NUMBER-key.svg, if not in the current folder |
 | `--text` | Prints both pages as text, with a form feed between them, and saves nothing |
 
-It exits with 2 for a wrong option, and with 1 if it can't save or print the puzzle.
+It exits with 2 for a wrong option, and with 1 if it can't save the pages or write its output.
 [test/seed-1.txt](test/seed-1.txt) is a whole puzzle with its key.
 
 In a few cases, someone confesses in other words, or two statements mean the same. A run without

@@ -104,7 +104,13 @@ fn main() -> u8 {
     }
   }
 
-  options = cli.read<Options>("whodunit") catch e { return cli.report(e) }
+  options = cli.read<Options>("whodunit", prints_help: false) catch stop {
+    if stop.reason != :help { return cli.report(stop) }
+    help = stop.help.map(line => "{line}\n").join("")
+    io.write_stdout(help) catch e { return io.report(1, "whodunit: {e}") }
+    return 0
+  }
+
   edition = choose_edition(options)
   deliver(edition, options) catch e { return io.report(1, "whodunit: {e}") }
   for flaw in flaws(edition.key.puzzle()) { io.print_error(warning(edition, flaw)) }
