@@ -147,8 +147,6 @@ pub fn flaws(puzzle: Puzzle) -> List<Flaw> {
   }
 
   for earlier in 0..puzzle.size() {
-    invariant has_flaws_before(puzzle, found, earlier, 0)
-
     for later in earlier + 1..puzzle.size() {
       invariant has_flaws_before(puzzle, found, earlier, later)
 
