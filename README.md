@@ -75,6 +75,7 @@ code that draws the puzzle's page never calls the functions that say whether a s
 - That a kill, a power cut or a failing disk never leaves a puzzle without its key, and that `--out`
   reaches a folder however it's named.
 - That the names that are printed lead to the pages, whatever bytes the folder's name has.
+- The exit codes, also when the output or a warning can't be written.
 - That the search finds a puzzle at every size, and that puzzles keep the other rules in NOTES.md.
 - That a case number goes on making the same text, faces and pages. src/edition.tests pins 22 seeds
   at each of the 14 sizes.
