@@ -1,7 +1,9 @@
 # Notes
 
 ## Open questions about the spec
-None.
+- Is a statement that can't be true a confession? A draft can have Priya say "Tom ate the cake, and
+  Zoë ate it". Today's test is that it can't be true unless its speaker is guilty, so that's warned
+  of as "Priya confesses". It may deserve words of its own, or no warning.
 
 ## Rules that must always hold
 1. Exactly one suspect can be guilty under the printed rule, and the key names that one.
@@ -14,6 +16,10 @@ None.
 7. The same options make the same puzzle, so a lost key can be made again.
 8. A key says "Now the liars can be named" just when it goes on to name every liar.
 9. A run that succeeds warns just when someone confesses or two statements mean the same.
+10. Every statement that the columnist wrote is printed with its speaker and its meaning unchanged.
+11. A draft is printed only if exactly one suspect can be guilty.
+12. Any `--text` output, read back as a draft, gives the same text again, except that a seed's case
+    number becomes an `own-` one.
 
 ## Other rules
 - The puzzle and its key are two files, each an A4 page.
@@ -24,26 +30,47 @@ None.
 - The pages need fit only in the fonts that they name.
 - Each suspect makes one statement, and lies if it's false as a whole. The culprit may be truthful.
 - An "if" is false only when its first part is true and its second is false. The page says so.
-- A puzzle has at least one plain statement. With four or more suspects it also has an "and", an
+- A new puzzle has at least one plain statement. With four or more suspects it also has an "and", an
   "or" and an "if", and with three it has two of those.
-- Nobody confesses or talks about their own honesty, and no two suspects say the same thing. In a
-  new puzzle, nobody confesses or repeats another in other words either, as by clearing everyone
-  else or by turning an "if" around.
+- Nobody talks about their own honesty. Unless the columnist wrote it, nobody confesses, and no two
+  suspects say the same thing. In a new puzzle, nobody confesses or repeats another in other words
+  either, as by clearing everyone else or by turning an "if" around.
 - Warnings of confessions come first, in the suspects' order. Pairs follow, with the earlier suspect
   named first, ordered by that suspect and then by the other. Three who say the same make three pairs.
 - Warnings come after the puzzle is saved or printed, and never on standard output or on a page. A
   run that fails gives only its error.
-- Everyone is mentioned, at least one suspect is forced to be lying, and the eliminations use every
-  statement and the count of liars.
+- At least one suspect is forced to be lying. In a new puzzle, everyone is mentioned, and the
+  eliminations use every statement and the count of liars.
 - Once a culprit is supposed, the key needs no second guess. Puzzles that would need one are
   dropped.
 - Under a false supposition, the key only says that someone "would be" lying.
 - Suspects who are ruled out by the very same steps share a section of the key.
-- The suspects' initials run from A. Names and faces have no bearing on the answer.
-- A long key is set in smaller type, so that it's always one page.
+- Without a draft, the suspects' initials run from A. Names and faces have no bearing on the answer.
+- A long key is set in smaller type, so that it's always one page. So are a long story, a long name
+  and a statement that would take over two lines. Words "won't fit" if they'd need less than 10 px.
 - Saving replaces files that have the same case number, which hold the same puzzle.
 - The key is saved before the puzzle, and their names are printed once both are saved. A run that
   fails may leave a key without its puzzle, but not a puzzle without its key.
 - A saved page's name is printed with one slash before the file's name, however many the folder's
   ends with. The folder's name is printed byte for byte, even if it isn't UTF-8, except that a "/."
   step in it is left out.
+
+### Drafts
+- A title line is "Which Suspect Is Lying?", alone or with "Case" and a number. Only the first line
+  that isn't blank can be one.
+- A byte-order mark is ignored. A line that isn't UTF-8 breaks the rules, and so exits with 2.
+- "Line N" counts every line of the file. Only one mistake is reported, and one in the names or in
+  their count comes before one in a statement.
+- The story can't be empty. Nor can its lines, once joined, be a rule or contain the closing
+  question, since that couldn't be read back.
+- The story is printed as it was typed. If it has a control character that SVG can't hold, it's
+  refused with exit code 2, except with `--text`.
+- An accent may be typed as a separate character, and it's the same name either way. A name is
+  printed as it's spelled before its colon. Names that differ only in their capitals are different.
+- A statement needs its capitals, commas and full stop, and has both quotation marks or neither.
+  Speakers may call themselves by name, which is printed as "I".
+- The faces depend only on the names and their "(she)" or "(he)", in whatever order. A suspect with
+  neither gets a face that could be anyone's. `--text` leaves those marks out, so a draft that's
+  read back may have other faces under the same case number.
+- A `?` is never filled with something that's true whatever happened.
+- A seed gives the same filling, or gives up, on any machine, and with or without `--text`.
