@@ -17,7 +17,7 @@ fn puzzle_text(edition: Edition) -> Text {
 
   paragraphs: List<Text> = [
     "{wording.title} Case {edition.case_number}",
-    edition.story.opening(),
+    edition.story.opening,
     wording.rule(puzzle),
     speeches.join("\n"),
     wording.question,

@@ -1,6 +1,8 @@
 // Cartoon faces. Each fits in a circle of radius 50, and everyone looks equally shifty.
+import crc { crc32 }
 import markup
 import random { Rng }
+import unicode
 import ./story { Gender, Person, pick }
 import ./svg { ink }
 
@@ -41,10 +43,11 @@ pub table Palette | strong: Str | pale: Str {
 const skins: List<Text> = ["#fbdcc4", "#f2c49b", "#e0a878", "#c68a5c", "#a8704a", "#8d5b3c"]
 const hair_colors: List<Text> = ["#2a211f", "#3d2a20", "#5f3a22", "#a9481f", "#d2a04a", "#b4b2b5"]
 
-fn hairstyles(gender: Gender) -> List<Hair> {
+fn hairstyles(gender: Gender?) -> List<Hair> {
   match gender {
-    :woman => [:long, :bob, :bun, :curls]
-    :man => [:parted, :quiff, :cropped, :bald, :curls]
+    some(:woman) => [:long, :bob, :bun, :curls]
+    some(:man) => [:parted, :quiff, :cropped, :bald, :curls]
+    none => [:bob, :curls, :parted, :quiff]
   }
 }
 
@@ -61,9 +64,9 @@ pub fn make_looks(edit rng: Rng, people: [Person]) -> List<Look> {
       skin: pick(edit rng, skins),
       hair: pick(edit rng, if unused.is_empty() { styles } else { unused }),
       hair_color: pick(edit rng, hair_colors),
-      whiskers: if person.gender is :man { pick(edit rng, Whiskers.all) } else { :clean },
+      whiskers: if person.gender == :man { pick(edit rng, Whiskers.all) } else { :clean },
       has_glasses: rng.chance(0.35),
-      has_tie: person.gender is :man and rng.chance(0.6),
+      has_tie: person.gender == :man and rng.chance(0.6),
       expression: expressions[at],
     }
 
@@ -71,6 +74,15 @@ pub fn make_looks(edit rng: Rng, people: [Person]) -> List<Look> {
   }
 
   looks
+}
+
+// The same people get the same faces, in whatever order they stand.
+pub fn looks_of_cast(people: [Person]) -> List<Look> {
+  names = people.map(person => unicode.nfc(person.name))
+  roll = names.sorted()
+  var rng = random.new(crc32(0, roll.join(" ")))
+  looks = make_looks(edit rng, people.sorted_by(person => unicode.nfc(person.name)))
+  names.map(name => looks[roll.find(name) else panic("sorting keeps every name")])
 }
 
 pub fn Look.portrait(self, x: Int, y: Int, radius: Int) -> Html { placed(x, y, radius, @face()) }

@@ -21,13 +21,27 @@ test "only someone who has been caught has frosting on their face" (seed: Int) {
   expect look.caught_portrait(0, 0, 50).text().contains("frosting")
 }
 
+test "a cast's faces are of the kinds that it asks for, whatever its order" (name: Text) {
+  she = Person { name: "Zoë{name}", gender: :woman }
+  he = Person { name: "Tom", gender: :man }
+  unmarked = Person { name: "Al", gender: none }
+  looks = looks_of_cast([she, he, unmarked])
+  expect looks[0].hair is :long | :bob | :bun | :curls
+  expect looks[1].hair is not :long | :bob | :bun
+  for look in [looks[0], looks[2]] {
+    expect look.whiskers == :clean and not look.has_tie and look.hair != :bald
+  }
+
+  expect looks_of_cast([he, unmarked, she]) == [looks[1], looks[2], looks[0]]
+}
+
 // One suspect in one edition: all that a reader can see of them, and what the key says.
 type Sighting { features: List<Text>, is_guilty: Bool, is_lying: Bool }
 
 fn features(person: Person, look: Look) -> List<Text> {
   [
     "name {person.name}",
-    "gender {person.gender}",
+    "gender {person.gender else panic("a seed gives everyone a gender")}",
     "color {look.palette}",
     "skin {look.skin}",
     "hair {look.hair}",

@@ -21,7 +21,7 @@ pub fn puzzle_page(case_number: Str, puzzle: Puzzle, story: Story, looks: [Look]
   opening = Style { size: 16 }
   var body: List<Html> = [
     svg.masthead(case_number, wording.title, 40),
-    opening.lines(margin, 126, opening.wrap(story.opening(), 510)),
+    opening.lines(margin, 126, opening.wrap(story.opening, 510)),
     crime_scene(),
     rule_banner(puzzle),
   ]

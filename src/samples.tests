@@ -38,8 +38,6 @@ pub fn sample_story() -> Story {
       name,
       gender: :woman,
     }),
-    cake: "carrot cake",
-    occasion: "the boss’s birthday",
-    scene: "It’s gone.",
+    opening: "The carrot cake was meant for the boss’s birthday. It’s gone.",
   }
 }

@@ -4,9 +4,10 @@ import ./puzzle { SuspectCount, max_suspects }
 
 pub type Gender = woman | man
 
-pub data Person { name: Text, gender: Gender }
+// A draft needn't give anyone's gender.
+pub data Person { name: Text, gender: Gender? }
 
-pub data Story { people: List<Person>, cake: Text, occasion: Text, scene: Text }
+pub data Story { people: List<Person>, opening: Text }
 
 // The suspects' initials run from A, so that a reader can take notes by letter.
 const women: [[Str; 6]; max_suspects] = [
@@ -80,15 +81,11 @@ pub fn make_story(edit rng: Rng, suspect_count: SuspectCount) -> Story {
     people.push(Person { name: pick(edit rng, names), gender })
   }
 
-  Story {
-    people,
-    cake: pick(edit rng, cakes),
-    occasion: pick(edit rng, occasions),
-    scene: pick(edit rng, scenes),
-  }
+  cake = pick(edit rng, cakes)
+  occasion = pick(edit rng, occasions)
+  scene = pick(edit rng, scenes)
+  Story { people, opening: "The {cake} was meant for {occasion}. {scene}" }
 }
-
-pub fn Story.opening(self) -> Text { "The {@cake} was meant for {@occasion}. {@scene}" }
 
 test "each suspect's name has its own initial" {
   suspect = each(0..max_suspects)
