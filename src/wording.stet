@@ -1,5 +1,5 @@
 // Puts a puzzle into English. Nothing here knows the answer.
-import ./puzzle { Fact, Puzzle, Statement, Suspect }
+import ./puzzle { Fact, LiarCount, Puzzle, Statement, Suspect, SuspectCount }
 import ./story { Story }
 
 pub const title = "Which Suspect Is Lying?"
@@ -13,9 +13,11 @@ pub fn is_or_are(count: Int) -> Str {
   if count == 1 { "is" } else { "are" }
 }
 
-pub fn rule(puzzle: Puzzle) -> Text {
-  liars = "{number_word(puzzle.liar_count)} of the {number_word(puzzle.size())}"
-  "Exactly one suspect ate the cake. Exactly {liars} {is_or_are(puzzle.liar_count)} lying."
+pub fn rule(puzzle: Puzzle) -> Text { rule_for(puzzle.size(), puzzle.liar_count) }
+
+pub fn rule_for(suspect_count: SuspectCount, liar_count: LiarCount) -> Text {
+  liars = "{number_word(liar_count)} of the {number_word(suspect_count)}"
+  "Exactly one suspect ate the cake. Exactly {liars} {is_or_are(liar_count)} lying."
 }
 
 // Settles what readers would otherwise write in about.

@@ -1,0 +1,175 @@
+// Reads a columnist's draft: a story, the rule, and a line for each suspect.
+import unicode
+import ./puzzle { LiarCount, Statement, Suspect, SuspectCount, max_suspects, min_suspects }
+import ./statement_parser { is_same_name, parse_statement }
+import ./story { Gender, Person, Story }
+import ./wording { number_word, question, rule_for, title }
+
+// A statement is none if it's the program's to write.
+pub data Draft { story: Story, statements: List<Statement?>, liar_count: LiarCount }
+  where min_suspects <= statements.size <= max_suspects,
+    liar_count < statements.size,
+    story.people.size == statements.size
+
+// It has a line number if one line is at fault.
+pub data Mistake { line_number: Int? = none, problem: Text }
+
+pub fn Mistake.message(self) -> Text {
+  if @line_number is some(number) { "line {number}: {@problem}" } else { @problem }
+}
+
+type Line { number: Int, words: Text }
+
+fn Line.mistake(self, problem: Str) -> Mistake { Mistake { line_number: @number, problem } }
+
+pub fn parse_draft(file: [u8]) -> Draft {
+  lines = meaningful_lines(file)
+  (rule_at, rule) = find_rule(lines)
+  opening = parse_story(lines[..rule_at])
+  lineup = lines[rule_at + 1..]
+  people = parse_cast(lineup, rule.suspect_count)
+
+  names = people.map(person => person.name)
+  var statements = List<Statement?>()
+  for speaker, line in lineup { statements.push(parse_speech(line, speaker, names)) }
+
+  Draft { story: Story { people, opening }, statements, liar_count: rule.liar_count }
+}
+
+// Leaves out all that `--text` prints around a draft.
+fn meaningful_lines(file: [u8]) -> List<Line> {
+  (draft, _) = (file.strip_prefix("\u{feff}") else file).cut_bytes(question)
+  var lines = List<Line>(), number = 0
+  for bytes in draft.split('\n') {
+    number += 1
+    text = bytes.utf8() else fail Mistake { line_number: number, problem: "this isn’t UTF-8" }
+    words = unicode.trim(text)
+    if not words.is_empty() { lines.push(Line { number, words }) }
+  }
+
+  if lines.first() is some(first) and is_title(first.words) { lines.remove(0) }
+
+  lines
+}
+
+// A line that only begins like the title is part of the story.
+fn is_title(words: Str) -> Bool {
+  words == title or (words.strip_prefix("{title} Case ") is some(number) and not number.has(' '))
+}
+
+type Rule { suspect_count: SuspectCount, liar_count: LiarCount }
+
+fn parse_rule(words: Str) -> Rule? {
+  for suspect_count in min_suspects..=max_suspects {
+    for liar_count in 1..suspect_count {
+      if words == rule_for(suspect_count, liar_count) { return Rule { suspect_count, liar_count } }
+    }
+  }
+
+  none
+}
+
+// Returns the rule's place among the lines, too.
+fn find_rule(lines: [Line]) -> (Int, Rule) {
+  for at, line in lines {
+    if parse_rule(line.words) is some(rule) { return (at, rule) }
+  }
+
+  advice = "has to be a line like “{rule_for(4, 2)}”"
+  attempt = lines.last_where(line => looks_like_a_rule(line.words))
+    else fail Mistake { problem: "the rule is missing; it {advice}" }
+  fail attempt.mistake("the rule needs three to six suspects and fewer liars, and {advice}")
+}
+
+fn looks_like_a_rule(words: Str) -> Bool {
+  words.lower_ascii().contains("exactly ")
+    and (words.contains(" suspect") or words.contains(" lying"))
+}
+
+fn parse_story(lines: [Line]) -> Text {
+  if lines.is_empty() {
+    fail Mistake { problem: "the story is missing; it goes before the rule" }
+  }
+
+  // The story is printed as one line, which has to be read back as a story.
+  story = lines.map(line => line.words).join(" ")
+  if parse_rule(story) is not none { fail Mistake { problem: "the story can’t be just a rule" } }
+  if story.contains(question) {
+    fail Mistake { problem: "the story can’t ask “{question}”, since that ends a draft" }
+  }
+
+  story
+}
+
+fn parse_cast(lineup: [Line], count: SuspectCount) -> List<Person> {
+  counted = "the rule counts {number_word(count)} suspects"
+  var people = List<Person>()
+  for line in lineup {
+    if people.size == count { fail line.mistake("{counted}, so this line is one too many") }
+
+    person = parse_person(line)
+    if people.any(other => is_same_name(other.name, person.name)) {
+      fail line.mistake("two suspects have the name {person.name}")
+    }
+
+    people.push(person)
+  }
+
+  if people.size < count {
+    fail Mistake { problem: "{counted}, but the draft has {number_word(people.size)}" }
+  }
+
+  people
+}
+
+// Returns who speaks, and what they say.
+fn Line.halves(self) -> (Str, Str) {
+  (who, some(said)) =
+    @words.cut(':') else fail @mistake("a suspect’s line needs a name, a colon and a statement")
+  (unicode.trim(who), unicode.trim(said))
+}
+
+fn parse_person(line: Line) -> Person {
+  (padded_name, mark) = line.halves().0.cut('(')
+  name = unicode.trim(padded_name)
+  if not is_name(name) {
+    fail line.mistake("a name has to be 2 to 12 Latin letters, starting with a capital")
+  }
+
+  gender: Gender? = match mark {
+    none => none
+    some("she)") => :woman
+    some("he)") => :man
+    else => fail line.mistake("only “(she)” or “(he)” can follow a name")
+  }
+
+  Person { name, gender }
+}
+
+fn is_name(name: Str) -> Bool {
+  initial = name.char_list().first() else return false
+  letters = name.char_list().filter(letter => not is_accent(letter))
+  unicode.category(initial) is :uppercase_letter | :titlecase_letter
+    and 2 <= letters.size <= 12
+    and letters.all(letter => unicode.is_letter(letter) and unicode.script(letter) == :latin)
+}
+
+// Reports whether it's an accent that's been typed apart from its letter.
+fn is_accent(character: Char) -> Bool {
+  character is '\u{300}'..='\u{36f}' and not unicode.is_default_ignorable(character)
+}
+
+fn parse_speech(line: Line, speaker: Suspect, names: [Text]) -> Statement? {
+  said = line.halves().1
+  words = inside_quotes(said) else said
+  if words == "?" { return none }
+
+  parse_statement(words, speaker, names) catch misstatement {
+    fail line.mistake(misstatement.message())
+  }
+}
+
+fn inside_quotes(said: Str) -> Str? {
+  opened = try (said.strip_prefix("“") else said.strip_prefix("\""))
+  opened.strip_suffix("”") else opened.strip_suffix("\"")
+}

@@ -1,0 +1,121 @@
+import ./samples { guilty, innocent, lying }
+
+const sample: List<Text> = [
+  "The cake was meant for Tom's last day.",
+  "Exactly one suspect ate the cake. Exactly one of the three is lying.",
+  "Priya (she): If Tom is lying, then Zoë ate the cake.",
+  "Tom (he): I didn't eat it.",
+  "Zoë: ?",
+]
+
+fn sample_draft() -> Draft { parse_draft(sample.join("\n")) }
+
+fn with_line(number: Int, words: Str) -> Draft {
+  var lines = copy sample
+  lines[number - 1] = words
+  parse_draft(lines.join("\n"))
+}
+
+// Returns the error for the sample with one of its lines replaced.
+fn error_with(number: Int, words: Str) -> Text {
+  _ = with_line(number, words) catch mistake { return mistake.message() }
+  "accepted"
+}
+
+test "reads the story, the rule, the cast in order and what they say" {
+  expect sample_draft() == Draft {
+    story: Story {
+      opening: "The cake was meant for Tom's last day.",
+      people: [
+        Person { name: "Priya", gender: :woman },
+        Person { name: "Tom", gender: :man },
+        Person { name: "Zoë", gender: none },
+      ],
+    },
+    statements: [:joined(lying(1), :if_then, guilty(2)), :plain(innocent(1)), none],
+    liar_count: 1,
+  }
+}
+
+test "ignores a title, blank lines, space around lines and everything from the question on" {
+  start = each("", "\u{feff}", "\n{title}\n", "\u{feff}{title} Case 1-4-2\r\n")
+  gap = each("\n", "\r\n", " \t\n\u{c}\n\u{a0} ")
+  end = each("", "\n", "\n{question}\nDev: ?", " {question} Anything.")
+  expect parse_draft(start + sample.join(gap) + end) == sample_draft()
+}
+
+test "quotation marks are optional, and may be straight" {
+  said = "{each("“", "\"")}I didn't eat it.{each("”", "\"")}"
+  expect with_line(4, "Tom (he): {said}") == sample_draft()
+}
+
+test "a story's lines are joined, and kept whatever they look like" {
+  first = each("{title} Nobody knew.", "{title} Case closed, they said.", "Tom: I ate it.")
+  second = each(title, "Exactly one suspect ate the cake.", "?")
+  expect with_line(1, "{first} \n\n  {second}").story.opening == "{first} {second}"
+}
+
+test "a name is 2 to 12 Latin letters, and starts with a capital" {
+  good = ["Al", "Éa", "Łukasz", "McKay", "Nguyễn", "Maximilianus", "Maximilianu\u{308}s", "Ọ̀ṣun"]
+  bad = [
+    "",
+    "I",
+    "E\u{301}",
+    "tom",
+    "éa",
+    "Maximilianuss",
+    "Jo Ann",
+    "Jo-Ann",
+    "O’Neil",
+    "R2",
+    "Иван",
+    "Tоm",
+    "\u{301}Al",
+    "To\u{34f}m",
+    "Ⅷx",
+  ]
+  expect good.filter(name => not is_name(name)) == []
+  expect bad.filter(name => is_name(name)) == []
+}
+
+test "a mistake in one line gives its number, and says what's wrong" {
+  (number, words, problem) = each(
+    (
+      2,
+      "Exactly one suspect ate the cake. Exactly three of the three are lying.",
+      "the rule needs",
+    ),
+    (2, "Exactly one suspect ate the cake. Exactly one of the seven is lying.", "the rule needs"),
+    (2, "Exactly one suspect ate the cake. Exactly one of the three are lying.", "the rule needs"),
+    (2, "Exactly one of the three is lying.", "the rule needs"),
+    (3, "priya: ?", "a name has to be"),
+    (3, "Priya (they): ?", "only “(she)” or “(he)”"),
+    (3, "Priya says that Tom ate it.", "a suspect’s line needs"),
+    (3, "Priya:", "a statement has to be"),
+    (3, "Priya: Tom ate it.”", "a statement has to be"),
+    (4, "Tom: Dev ate it.", "“Dev” isn’t one of the suspects"),
+    (4, "Tom: Tom is lying.", "a statement can’t speak of its speaker’s honesty"),
+    (4, "Tom: I ate it, and Tom ate it.", "a statement can’t speak of one suspect twice"),
+    (5, "Tom (she): ?", "two suspects have the name Tom"),
+  )
+
+  expect error_with(number, words).starts_with("line {number}: {problem}")
+  expect error_with(number, "\n \n{words}").starts_with("line {number + 2}: {problem}")
+}
+
+test error_with {
+  1, ""               => "the story is missing; it goes before the rule"
+  5, ""               => "the rule counts three suspects, but the draft has two"
+  5, "Zoë: ?\nDev: ?" => "line 6: the rule counts three suspects, so this line is one too many"
+  4, "Zoe\u{308}: ?"  => "line 5: two suspects have the name Zoë"
+}
+
+expect error_with(2, "").starts_with("the rule is missing")
+expect parse_draft("") fails Mistake { line_number: none, .. }
+expect parse_draft([10, 0xeb]) fails Mistake { line_number: some(2), .. }
+
+test "a story that couldn't be read back is refused" {
+  expect error_with(1, sample[1].replace(". ", ".\n")) == "the story can’t be just a rule"
+  expect error_with(1, "So: Who ate the cake,\nand who must be lying?")
+    .starts_with("the story can’t ask")
+}
