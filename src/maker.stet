@@ -6,6 +6,7 @@ import ./puzzle {
   accounts_where,
 }
 import ./solver { solve }
+import ./story { pick }
 
 pub fn make_key(edit rng: Rng, suspect_count: SuspectCount, liar_count: LiarCount) -> Key {
   require liar_count < suspect_count
@@ -57,6 +58,11 @@ fn deal_forms(edit rng: Rng, count: SuspectCount) -> List<Form> {
   forms.truncate(count)
   rng.shuffle(edit forms)
   forms
+}
+
+pub fn draw_any_statement(edit rng: Rng, speaker: Suspect, count: SuspectCount) -> Statement {
+  form = pick(edit rng, Connective.all.map(connective => Form.joined(connective)) + [:plain])
+  draw_statement(edit rng, form, speaker, count)
 }
 
 fn draw_statement(edit rng: Rng, form: Form, speaker: Suspect, count: SuspectCount) -> Statement {
@@ -131,6 +137,13 @@ pub spec fn nobody_repeats_another(puzzle: Puzzle) -> Bool {
 
 pub type Flaw = confession(Suspect) | echo(Suspect, Suspect)
 
+pub fn Flaw.speakers(self) -> List<Suspect> {
+  match self {
+    :confession(speaker) => [speaker]
+    :echo(earlier, later) => [earlier, later]
+  }
+}
+
 // Lists who confesses, and then who repeats another, in other words. The maker only looks at the
 // words, and can't be made stricter without changing what some printed case numbers make.
 pub fn flaws(puzzle: Puzzle) -> List<Flaw> {
@@ -158,7 +171,7 @@ pub fn flaws(puzzle: Puzzle) -> List<Flaw> {
   found
 }
 
-spec fn has_flaw(puzzle: Puzzle, flaw: Flaw) -> Bool {
+pub spec fn has_flaw(puzzle: Puzzle, flaw: Flaw) -> Bool {
   said = puzzle.statements
   match flaw {
     :confession(speaker) => speaker < said.size and every account: Account {
