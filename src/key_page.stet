@@ -4,7 +4,7 @@ import ./key { Key }
 import ./portrait { Look }
 import ./reasoning { Reasoning, Section, reasoning }
 import ./story { Story }
-import ./svg { Style, accent, content_width, cream, faint_ink, ink, margin, page_height }
+import ./svg { Misfit, Style, accent, content_width, cream, faint_ink, ink, margin, page_height }
 import ./wording
 
 const top = 112
@@ -24,7 +24,7 @@ pub fn key_page(case_number: Str, key: Key, story: Story, looks: [Look]) -> Text
 
 // Uses the largest type in which all the reasoning fits above the answer.
 fn fitted_column(key: Key, story: Story, looks: [Look], explained: Reasoning) -> Column {
-  for size in reverse 1..=largest_type {
+  for size in reverse svg.smallest_type..=largest_type {
     var column = Column { size }
     column.add_recap(key, story, looks)
     for section in explained.eliminations { column.add_section(section, looks, is_cleared: true) }
@@ -32,7 +32,7 @@ fn fitted_column(key: Key, story: Story, looks: [Look], explained: Reasoning) ->
     if column.y <= answer_top { return column }
   }
 
-  panic("a key has at most seven steps for each suspect, which fit on a page")
+  fail Misfit { what: "the key" }
 }
 
 // Text in type of one size, which has been set down to `y`.
@@ -55,12 +55,19 @@ fn Column.add_label(edit self, left: Int, style: Style, label: Str) {
 
 fn Column.add_recap(edit self, key: Key, story: Story, looks: [Look]) {
   puzzle = key.puzzle()
-  @add_paragraph(margin, Style { size: @size, is_bold: true }, wording.rule(puzzle))
+  bold = Style { size: @size, is_bold: true }
+  @add_paragraph(margin, bold, wording.rule(puzzle))
+
+  var indent = 5 * @size
+  for person in story.people {
+    indent = max(indent, bold.width(person.name) + @size * 3 / 4)
+  }
+
   for speaker, statement in puzzle.statements {
-    name_style = Style { size: @size, color: looks[speaker].palette.strong, is_bold: true }
+    name_style = Style { ..bold, color: looks[speaker].palette.strong }
     @add_label(margin, name_style, story.people[speaker].name)
     said = wording.speech(story, speaker, statement)
-    @add_paragraph(margin + 5 * @size, Style { size: @size }, "“{said}”")
+    @add_paragraph(margin + indent, Style { size: @size }, "“{said}”")
   }
 
   @y += @gap()
@@ -104,13 +111,19 @@ fn Column.add_portraits(edit self, looks: [Look]) -> Int {
 
 fn answer_box(answer: [Text], culprit: Look) -> Html {
   left = margin + answer_height + 12
-  details = Style { size: 15 }
-  rows = details.wrap(answer[1..].join(" "), right_edge - left - 16)
+  width = right_edge - left - 16
+  verdicts = answer[1..].join(" ")
+  headline = Style { size: 24, color: accent, is_bold: true }.shrunk_until(
+    trial => trial.width(answer[0]) <= width
+  ) else fail Misfit { what: "the answer" }
+  details = Style { size: 15 }.shrunk_until(trial => trial.fits(verdicts, width, 3))
+    else fail Misfit { what: "the answer" }
+  rows = details.wrap(verdicts, width)
   headline_y = answer_top + 50 - rows.size * details.line_height() / 2 + 4
   """
     <rect x="{margin}" y="{answer_top}" width="{content_width}" height="{answer_height}" rx="12" fill="{cream}" stroke="{accent}" stroke-width="2"/>
     {culprit.caught_portrait(margin + answer_height / 2 + 2, answer_top + answer_height / 2, 41)}
-    {Style { size: 24, color: accent, is_bold: true }.line(left, headline_y, answer[0])}
+    {headline.line(left, headline_y, answer[0])}
     {details.lines(left, headline_y + 8, rows)}
     """
 }

@@ -6,6 +6,7 @@ import ./edition { Edition, Recipe, Seed, make_edition }
 import ./maker { Flaw, flaws, nobody_confesses, nobody_repeats_another }
 import ./plain_text { plain_text }
 import ./puzzle { LiarCount, SuspectCount }
+import ./svg { Misfit }
 
 // Makes a puzzle about who ate the office cake, and its key.
 data Options {
@@ -60,17 +61,24 @@ fn deliver(edition: Edition, options: Options) {
   claim never uses files except [io.save, io.make_folders]
   claim if not options.text { plain_text never called }
 
+  // Words that won't fit on either page leave nothing behind, not even a folder.
+  claim if fails Misfit(_) {
+    io.make_folders never called and io.save never called and io.write_stdout never called
+  }
+
   // Any other way to print would end the program on the spot if it failed.
   claim never uses Console except [io.write_stdout]
 
   if options.text { return io.write_stdout(plain_text(edition)) }
 
+  puzzle_svg = edition.puzzle_svg()
+  key_svg = edition.key_svg()
   folder: Path = options.out?.path() else "."
   io.make_folders(folder)
 
   // The key is saved first, so that a run that's cut short never leaves a puzzle without one.
-  key_path = save_page(folder, edition, "key", edition.key_svg())
-  puzzle_path = save_page(folder, edition, "puzzle", edition.puzzle_svg())
+  key_path = save_page(folder, edition, "key", key_svg)
+  puzzle_path = save_page(folder, edition, "puzzle", puzzle_svg)
   io.write_stdout(concat([printed_name(puzzle_path), "\n", printed_name(key_path), "\n"]))
 }
 
@@ -82,6 +90,10 @@ fn warning(edition: Edition, flaw: Flaw) -> Text {
   }
 
   "whodunit: warning: in case {edition.case_number}, {what}; try another seed"
+}
+
+fn refuse(code: u8, message: Str) -> u8 {
+  io.report(code, "whodunit: {system.unquoted_line(message)}")
 }
 
 fn main() -> u8 {
@@ -112,7 +124,13 @@ fn main() -> u8 {
   }
 
   edition = choose_edition(options)
-  deliver(edition, options) catch e { return io.report(1, "whodunit: {e}") }
+  deliver(edition, options) catch e {
+    return match e {
+      Misfit(misfit) => refuse(2, "{misfit.what} won’t fit on the page")
+      io.Error(error) => io.report(1, "whodunit: {error}")
+    }
+  }
+
   for flaw in flaws(edition.key.puzzle()) { io.print_error(warning(edition, flaw)) }
 
   0

@@ -3,10 +3,12 @@ import markup
 import ./portrait { Look }
 import ./puzzle { Connective, Fact, Puzzle }
 import ./story { Story }
-import ./svg { Style, accent, content_width, cream, faint_ink, ink, margin, page_width }
+import ./svg { Misfit, Style, accent, content_width, cream, faint_ink, ink, margin, page_width }
 import ./wording
 
 const middle = page_width / 2
+const story_top = 126
+const story_width = 510
 const rule_top = 212
 const lineup_top = 272
 const lineup_height = 696
@@ -18,10 +20,9 @@ pub fn puzzle_page(case_number: Str, puzzle: Puzzle, story: Story, looks: [Look]
   claim never uses Connective.is_true
   claim never uses Look.caught_portrait
 
-  opening = Style { size: 16 }
   var body: List<Html> = [
     svg.masthead(case_number, wording.title, 40),
-    opening.lines(margin, 126, opening.wrap(story.opening, 510)),
+    opening(story.opening),
     crime_scene(),
     rule_banner(puzzle),
   ]
@@ -41,6 +42,17 @@ pub fn puzzle_page(case_number: Str, puzzle: Puzzle, story: Story, looks: [Look]
 
   body.push(footer(puzzle))
   svg.page(wording.title, body)
+}
+
+fn opening(words: Str) -> Html {
+  if words.char_list().first_where(character => not svg.can_show(character)) is some(odd) {
+    fail Misfit { what: "the story’s control character U+{Int(odd).hex(4).upper_ascii()}" }
+  }
+
+  style = Style { size: 16 }.shrunk_until(
+    trial => trial.fits(words, story_width, (rule_top - story_top) / trial.line_height())
+  ) else fail Misfit { what: "the story" }
+  style.lines(margin, story_top, style.wrap(words, story_width))
 }
 
 // A cake stand with nothing left on it but crumbs, a smear, a candle and a cherry.
@@ -79,12 +91,16 @@ fn Row.x(self, inset: Int) -> Int {
 }
 
 fn Row.suspect(self, name: Str, look: Look) -> Html {
-  style = Style { size: 16, color: "#fff", is_bold: true, is_centered: true }
-  x = @x(@radius)
-  width = style.width(name) + 22
+  // A tag that's wider than its portrait starts at the margin, and stops short of the bubble.
+  room = @bubble_inset() - 4 - padding
+  style = Style { size: 16, color: "#fff", is_bold: true, is_centered: true }.shrunk_until(
+    trial => trial.width(name) <= room
+  ) else fail Misfit { what: "the name {name}" }
+  width = style.width(name) + padding
+  x = @x(max(@radius, width.ceil_div(2)))
   top = @y + @radius - 12
   """
-    {look.portrait(x, @y, @radius)}
+    {look.portrait(@x(@radius), @y, @radius)}
     <rect x="{x - width / 2}" y="{top}" width="{width}" height="24" rx="12" fill="{look.palette.strong}" stroke="#fff" stroke-width="2"/>
     {style.line(x, top + 18, name)}
     """
@@ -94,9 +110,13 @@ const tail_length = 26
 const padding = 22
 const bubble_text_width = 430
 
+fn Row.bubble_inset(self) -> Int { 2 * @radius + 6 + tail_length }
+
 fn Row.bubble(self, said: Str, look: Look) -> Html {
-  style = Style { size: if @radius > 60 { 22 } else { 20 }, is_centered: true }
-  inset = 2 * @radius + 6 + tail_length
+  style = Style { size: if @radius > 60 { 22 } else { 20 }, is_centered: true }.shrunk_until(
+    trial => trial.fits(said, bubble_text_width, 2)
+  ) else fail Misfit { what: "“{said}”" }
+  inset = @bubble_inset()
   rows = balanced_rows(style, said, bubble_text_width)
   width = (rows.map(row => style.width(row)).max() else panic("nobody is silent")) + 2 * padding
   text_height = rows.size * style.line_height()

@@ -1,5 +1,6 @@
 // An A4 page, and text that's measured so that it can be wrapped, since SVG doesn't wrap it.
 import markup
+import unicode
 import unicode/wrapping
 
 pub const page_width = 794
@@ -24,7 +25,8 @@ pub fn page(title: Str, body: [Html]) -> Text {
   document.xml() + "\n"
 }
 
-// In thousandths of the font's size, and rounded up.
+// In thousandths of the font's size, and rounded up. An accent is measured apart from its letter,
+// since it widens some, such as ï and ť. The last rows have room for the widest of their kind.
 table letter_width(letter: Char) -> Int {
   'i' or 'j' or 'l' or '’'      => 225
   ' ' or '.' or ',' or ':' or 'f' or 't' or 'I' => 280
@@ -35,7 +37,10 @@ table letter_width(letter: Char) -> Int {
   'W'                           => 945
   'a'..='z' or '0'..='9' or '?' => 560
   'A' or 'B' or 'E' or 'F'      => 670
-  else                          => 780
+  '\u{300}'..='\u{36f}'         => 150
+  '%' or '@' or '¼'..='¾' or 'Æ' or 'æ' or 'Œ' or 'œ' or '—' or '…' => 1020
+  ' '..='ſ' or '‘' or '–'       => 780
+  else                          => 1350
 }
 
 pub data Style { size: Int, color: Str = ink, is_bold: Bool = false, is_centered: Bool = false }
@@ -44,13 +49,41 @@ pub fn Style.line_height(self) -> Int { @size * 4 / 3 }
 
 pub fn Style.width(self, words: Str) -> Int {
   var thousandths = 0
-  for letter in words.chars { thousandths += letter_width(letter) }
+  for letter in unicode.nfd(words).chars { thousandths += letter_width(letter) }
   percent = if @is_bold { 112 } else { 100 }
   (thousandths * @size * percent).ceil_div(100_000)
 }
 
 pub fn Style.wrap(self, words: Str, max_width: Int) -> List<Text> {
   wrapping.at_spaces(words, F64(max_width), part => F64(@width(part)))
+}
+
+// A word that's too wide for a row is never broken, and so doesn't fit.
+pub fn Style.fits(self, words: Str, max_width: Int, max_rows: Int) -> Bool {
+  rows = @wrap(words, max_width)
+  rows.size <= max_rows and rows.all(row => @width(row) <= max_width)
+}
+
+pub const smallest_type = 10
+
+// Some of a draft's words can't be put on a page.
+pub data Misfit { what: Text }
+
+// Returns the largest type, up to this style's own, that `has_room` accepts.
+pub fn Style.shrunk_until(self, has_room: fn(Style) -> Bool) -> Style? {
+  claim if result is some(style) { smallest_type <= style.size <= @size }
+
+  for size in reverse smallest_type..=@size {
+    style = Style { ..self, size }
+    if has_room(style) { return style }
+  }
+
+  none
+}
+
+// XML has no way to write the others.
+pub fn can_show(character: Char) -> Bool {
+  character is '\t' | '\n' | '\r' | ' '..='\u{fffd}' | '\u{10000}'..='\u{10ffff}'
 }
 
 // `y` is the baseline.
