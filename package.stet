@@ -2,7 +2,8 @@ stet 55 sha384:26ddffcae810c9e652173bd82c143449b901fbec22662ef3d37be99e9c436ea6b
 
 // All that this program may access. If its code needs more, stet check says what to add.
 limits src/main.stet
+  may read $--from
   // If all of the current folder were listed, --out couldn't go through a link that's in it.
   may edit $--out, case-*.svg
-  // Nothing else can read the clock, a file or a fresh random number, so a recipe is all it has.
+  // Nothing else can read the clock, a file or a fresh random number, so it has only a recipe or a draft.
   only src/main may use ports

@@ -1,12 +1,17 @@
 // One week's puzzle, with its story and its key.
+import crc { crc32 }
 import random
+import ./draft { Draft }
+import ./filling { draft_key, keeps_what_was_written }
 import ./key { Key }
 import ./key_page { key_page }
 import ./maker { make_key }
-import ./portrait { Look, make_looks }
+import ./portrait { Look, looks_of_cast, make_looks }
 import ./puzzle { LiarCount, SuspectCount }
 import ./puzzle_page { puzzle_page }
+import ./soundness { has_one_culprit }
 import ./story { Story, make_story }
+import ./wording { case_text }
 
 pub type Seed = Int where it >= 0
 
@@ -41,6 +46,24 @@ pub proof fn the_cast_ignores_the_puzzle(one: Recipe, other: Recipe) {
     if make_edition(other) returns second {
       first.story == second.story and first.looks == second.looks
     }
+  }
+}
+
+// The seed only chooses the statements that the draft leaves blank.
+pub fn draft_edition(draft: Draft, seed: Seed) -> Edition {
+  claim if succeeds {
+    result.story == draft.story and keeps_what_was_written(result.key.puzzle(), draft)
+  }
+
+  claim if succeeds { has_one_culprit(result.key.puzzle()) }
+
+  var rng = random.new(seed)
+  key = draft_key(edit rng, draft)
+  Edition {
+    case_number: "own-{crc32(0, case_text(draft.story, key.puzzle())).hex(8)}",
+    story: draft.story,
+    looks: looks_of_cast(draft.story.people),
+    key,
   }
 }
 

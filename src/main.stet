@@ -1,45 +1,74 @@
-// whodunit [--seed N] [--suspects N] [--liars N] [--out FOLDER | --text]
+// whodunit [--seed N] [[--suspects N] [--liars N] | --from FILE] [--out FOLDER | --text]
 import cli
 import io
 import system
-import ./edition { Edition, Recipe, Seed, make_edition }
+import ./draft { parse_draft }
+import ./edition { Edition, Recipe, Seed, draft_edition, make_edition }
+import ./filling { NoFilling }
 import ./maker { Flaw, flaws, nobody_confesses, nobody_repeats_another }
 import ./plain_text { plain_text }
 import ./puzzle { LiarCount, SuspectCount }
+import ./soundness { Unsound }
 import ./svg { Misfit }
+
+const usual_suspects = 4
+const usual_liars = 2
 
 // Makes a puzzle about who ate the office cake, and its key.
 data Options {
-  seed: Seed?,                 // makes the same puzzle again; without it, each run makes a new one
-  suspects: SuspectCount = 4,  // how many suspects there are
-  liars: LiarCount = 2,        // exactly how many of them lie
-  out: cli.File?,              // where to save the pages, if not in the current folder
-  text: Bool,                  // print the puzzle and its key as text, and save nothing
+  seed: Seed?,              // makes the same puzzle again; without it, each run makes a new one
+  suspects: SuspectCount?,  // how many suspects there are (4 by default)
+  liars: LiarCount?,        // exactly how many of them lie (2 by default)
+  from: cli.File?,          // a draft of your own to make the puzzle from
+  out: cli.File?,           // where to save the pages, if not in the current folder
+  text: Bool,               // print the puzzle and its key as text, and save nothing
 }
-  where liars < suspects, "--liars has to be less than --suspects",
+  where from is none or (suspects is none and liars is none),
+    "a draft has its own rule, so --from can't have --suspects or --liars",
+    (liars else usual_liars) < (suspects else usual_suspects),
+    "--liars has to be less than --suspects",
     not text or out is none, "--text saves nothing, so it can't have --out"
 
-Options is cli.Cli { out as "--out FOLDER" }
+Options is cli.Cli { from as "--from FILE", out as "--out FOLDER" }
 
 // A fresh seed is short enough to type, and unlikely to come up twice in a columnist's career.
 const fresh_seeds = 1_000_000_000
 
 // A seed that's given is always honored, so that a lost key can be made again.
 fn choose_edition(options: Options) -> Edition {
-  claim result.key.solution.puzzle.statements.size == options.suspects
-  claim result.key.solution.puzzle.liar_count == options.liars
+  claim result.key.solution.puzzle.statements.size == (options.suspects else usual_suspects)
+  claim result.key.solution.puzzle.liar_count == (options.liars else usual_liars)
   claim if options.seed is none { nobody_confesses(result.key.solution.puzzle) }
   claim if options.seed is none { nobody_repeats_another(result.key.solution.puzzle) }
 
+  suspect_count = options.suspects else usual_suspects
+  liar_count = options.liars else usual_liars
   loop {
     seed = options.seed else Random.below(fresh_seeds)
-    edition =
-      make_edition(Recipe { seed, suspect_count: options.suspects, liar_count: options.liars })
+    edition = make_edition(Recipe { seed, suspect_count, liar_count })
     if options.seed is not none or flaws(edition.key.puzzle()).is_empty() { return edition }
   }
 }
 
-// A file's name has the whole recipe in it, so one week's puzzle never replaces another's.
+type Refusal { exit_code: u8, message: Text }
+
+fn read_edition(path: Path, seed: Seed?) -> Edition {
+  file = io.read(path)
+  draft = parse_draft(file) catch mistake {
+    fail Refusal { exit_code: 2, message: mistake.message() }
+  }
+
+  draft_edition(draft, seed else Random.below(fresh_seeds)) catch e {
+    message = match e {
+      Unsound(reason) => reason.message(draft.story)
+      NoFilling(_) => "found no statements that work"
+    }
+
+    fail Refusal { exit_code: 3, message }
+  }
+}
+
+// A file's name has the case number in it, so one week's puzzle never replaces another's.
 fn save_page(folder: Path, edition: Edition, page_name: Str, svg: Str) -> Path {
   path: Path = "{folder}/case-{edition.case_number}-{page_name}.svg"
   io.save(path, svg)
@@ -82,14 +111,15 @@ fn deliver(edition: Edition, options: Options) {
   io.write_stdout(concat([printed_name(puzzle_path), "\n", printed_name(key_path), "\n"]))
 }
 
-fn warning(edition: Edition, flaw: Flaw) -> Text {
+fn warning(edition: Edition, flaw: Flaw, options: Options) -> Text {
   people = edition.story.people
   what = match flaw {
     :confession(speaker) => "{people[speaker].name} confesses"
     :echo(earlier, later) => "{people[earlier].name} and {people[later].name} say the same thing"
   }
 
-  "whodunit: warning: in case {edition.case_number}, {what}; try another seed"
+  advice = if options.from is none { "; try another seed" } else { "" }
+  "whodunit: warning: in case {edition.case_number}, {what}{advice}"
 }
 
 fn refuse(code: u8, message: Str) -> u8 {
@@ -98,7 +128,7 @@ fn refuse(code: u8, message: Str) -> u8 {
 
 fn main() -> u8 {
   // What `deliver` claims holds for the whole run.
-  claim never uses files except [deliver]
+  claim never uses files except [deliver, io.read]
   claim before deliver(_, given) { cli.read<Options> returned given }
 
   // cli never prints the help itself, since that would end the program on the spot if it failed.
@@ -123,7 +153,16 @@ fn main() -> u8 {
     return 0
   }
 
-  edition = choose_edition(options)
+  edition = match options.from {
+    none => choose_edition(options)
+    some(file) => read_edition(file.path(), options.seed) catch e {
+      return match e {
+        Refusal(refusal) => refuse(refusal.exit_code, refusal.message)
+        io.Error(error) => io.report(1, "whodunit: {error}")
+      }
+    }
+  }
+
   deliver(edition, options) catch e {
     return match e {
       Misfit(misfit) => refuse(2, "{misfit.what} won’t fit on the page")
@@ -131,7 +170,7 @@ fn main() -> u8 {
     }
   }
 
-  for flaw in flaws(edition.key.puzzle()) { io.print_error(warning(edition, flaw)) }
+  for flaw in flaws(edition.key.puzzle()) { io.print_error(warning(edition, flaw, options)) }
 
   0
 }

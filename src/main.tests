@@ -41,6 +41,7 @@ test "a new puzzle never has two suspects say the same thing in a different orde
     suspects: 5,
     liars: 3,
     seed: none,
+    from: none,
     out: none,
     text: false,
   }).case_number == "183-5-3"
@@ -50,7 +51,14 @@ test "a new puzzle never has two suspects say the same thing in a different orde
 fn case_made_after(seed: Seed, suspects: SuspectCount, liars: LiarCount) -> Text {
   Random.below.answer_next(seed)
   Random.below.answer_next(1)
-  choose_edition(Options { suspects, liars, seed: none, out: none, text: false }).case_number
+  choose_edition(Options {
+    suspects,
+    liars,
+    seed: none,
+    from: none,
+    out: none,
+    text: false,
+  }).case_number
 }
 
 test "a new puzzle never has two suspects say the same thing in other words" {
@@ -156,6 +164,9 @@ test "an impossible request is refused" with scenarios {
     ("--liars 4", "--liars has to be less than --suspects"),
     ("--seed -1", "--seed"),
     ("--seed cake", "--seed"),
+    ("--from draft.txt --suspects 4", "--from can't have"),
+    ("--from draft.txt --liars 2", "--from can't have"),
+    ("--from draft.txt --liars 5", "--from can't have"),
     ("--text --out week", "--text saves nothing"),
   )
 
@@ -232,5 +243,125 @@ test "whatever fails, a saved puzzle is whole and has its key, and success means
       expect puzzle_page == edition.puzzle_svg()
       expect read_file("week/case-1-4-2-key.svg") == edition.key_svg()
     }
+  })
+}
+
+const own_0f1314a0: [u8] = embed "../test/case-own-0f1314a0.txt"
+
+fn run_draft(draft: Str, arguments: Str) -> CommandResult {
+  write_file("draft.txt", draft)
+  run_command("--from draft.txt {arguments}")
+}
+
+fn draft_of_three(lineup: Str) -> Text {
+  "The cake was gone by noon.\n"
+    + "Exactly one suspect ate the cake. Exactly one of the three is lying.\n{lineup}\n"
+}
+
+test "a case's text is a draft, which gets a case number of its own" with scenarios {
+  text = seed_1.utf8_lossy()
+  with_tool(() => {
+    expect run_draft(text, "--text")
+      == CommandResult { stdout: text.replace("1-4-2", "own-50d8e732") }
+  })
+}
+
+test "a draft is printed in the usual wording, whatever the seed" with scenarios {
+  lines = [
+    "The cake was meant for R&D's <big> launch.",
+    "  By noon, only the plate was left.  ",
+    "",
+    "Exactly one suspect ate the cake. Exactly two of the four are lying.",
+    "Tom (he): Zoë ate it.",
+    "Zoë (she): \"Either Tom ate the cake or Al is lying, but not both.\"",
+    "Alexandria: If Alexandria didn't eat it, then Tom is telling the truth.",
+    "Al: “Alexandria ate the cake, and Zoë is lying.”",
+  ]
+
+  arguments = each("--text --seed 9", "--text")
+  with_tool(() => {
+    expect run_draft(lines.join("\r\n"), arguments)
+      == CommandResult { stdout: own_0f1314a0.utf8_lossy() }
+  })
+}
+
+test "a draft with a confession is saved, with a warning that has no advice" with scenarios {
+  draft = draft_of_three("Priya: I ate the cake.\nTom: Priya is lying.\nZoë: Tom ate the cake.")
+  with_tool(() => {
+    expect run_draft(draft, "--out week") == CommandResult {
+      stdout: "week/case-own-ad97ecee-puzzle.svg\nweek/case-own-ad97ecee-key.svg\n",
+      stderr: "whodunit: warning: in case own-ad97ecee, Priya confesses\n",
+    }
+
+    key = read_file("week/case-own-ad97ecee-key.svg") else panic("it wasn't saved")
+    expect key.contains(">Tom ate the cake.<")
+  })
+}
+
+test "a bare or is refused with its line, and both ways to mend it" with scenarios {
+  draft = draft_of_three(
+    "\nPriya: Tom is lying.\nTom: Either Priya is lying or Zoë ate the cake.\nZoë: I didn't eat the cake."
+  )
+
+  with_tool(() => {
+    result = run_draft(draft, "--text")
+    expect result.exit_code == 2 and result.stdout == ""
+    expect result.stderr.starts_with("whodunit: line 5: ")
+    expect result.stderr.contains("or both") and result.stderr.contains("but not both")
+  })
+}
+
+test "an unsound draft gives only the first error that applies" with scenarios {
+  (lineup, error) = each(
+    (
+      "Priya: Tom is telling the truth.\nTom: Priya is lying.\nZoë: I ate it.",
+      "nobody can be guilty",
+    ),
+    (
+      "Zoë: Tom ate the cake.\nTom: I didn't eat the cake.\nPriya: Zoë is lying.",
+      "more than one could be guilty: Zoë, Priya",
+    ),
+    (
+      "Priya: Tom is telling the truth.\nTom: Priya is telling the truth.\nZoë: Tom didn't eat the cake.",
+      "the key would need a second guess",
+    ),
+    ("Priya: Tom is lying.\nTom: Priya is lying.\nZoë: Tom ate the cake.", "no liar can be named"),
+    (
+      "Priya: Tom is telling the truth.\nTom: Priya is lying.\nZoë: ?",
+      "found no statements that work",
+    ),
+  )
+
+  arguments = each("--text --seed 1", "--out week")
+  with_tool(() => {
+    expect run_draft(draft_of_three(lineup), arguments)
+      == CommandResult { exit_code: 3, stderr: "whodunit: {error}\n" }
+  })
+}
+
+test "a seed repeats a filling, and without one each run draws afresh" with scenarios {
+  draft = draft_of_three("Priya: {each("?", "Tom is lying.")}\nTom: ?\nZoë: ?")
+  with_tool(() => {
+    first = run_draft(draft, "--text --seed 7")
+    expect first.exit_code == 0 and first.stderr == ""
+    expect run_draft(draft, "--text --seed 7") == first
+    expect run_draft(draft, "--text --seed 8") != first
+    expect Set.of(List.filled_by(4, _ => run_draft(draft, "--text").stdout)).size > 1
+  })
+}
+
+test "a story that won't fit is refused, except as text" with scenarios {
+  draft = "It was a long day.\n".repeat(100) + draft_of_three("Priya: ?\nTom: ?\nZoë: ?")
+  with_tool(() => {
+    expect run_draft(draft, "--out week")
+      == CommandResult { exit_code: 2, stderr: "whodunit: the story won’t fit on the page\n" }
+    expect run_draft(draft, "--text").exit_code == 0
+  })
+}
+
+test "says so if it can't read the draft" with scenarios {
+  with_tool(() => {
+    result = run_command("--from lost.txt")
+    expect result.exit_code == 1 and result.stdout == "" and result.stderr.contains("lost.txt")
   })
 }

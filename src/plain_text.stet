@@ -10,16 +10,9 @@ pub fn plain_text(edition: Edition) -> Text {
 
 fn puzzle_text(edition: Edition) -> Text {
   puzzle = edition.key.puzzle()
-  speeches = puzzle.suspects().map(speaker => {
-    said = wording.speech(edition.story, speaker, puzzle.statements[speaker])
-    "{edition.story.people[speaker].name}: “{said}”"
-  })
-
   paragraphs: List<Text> = [
     "{wording.title} Case {edition.case_number}",
-    edition.story.opening,
-    wording.rule(puzzle),
-    speeches.join("\n"),
+    wording.case_text(edition.story, puzzle),
     wording.question,
     wording.small_print(puzzle).join("\n"),
   ]

@@ -20,6 +20,16 @@ pub fn rule_for(suspect_count: SuspectCount, liar_count: LiarCount) -> Text {
   "Exactly one suspect ate the cake. Exactly {liars} {is_or_are(liar_count)} lying."
 }
 
+// The story, the rule and the statements. A draft's case number is worked out from these words.
+pub fn case_text(story: Story, puzzle: Puzzle) -> Text {
+  speeches = puzzle.suspects().map(speaker => {
+    said = speech(story, speaker, puzzle.statements[speaker])
+    "{story.people[speaker].name}: “{said}”"
+  })
+
+  "{story.opening}\n\n{rule(puzzle)}\n\n{speeches.join("\n")}"
+}
+
 // Settles what readers would otherwise write in about.
 pub fn small_print(puzzle: Puzzle) -> List<Text> {
   var notes: List<Text> = [
