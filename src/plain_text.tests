@@ -1,5 +1,9 @@
-import ./edition { Recipe, Seed, make_edition }
+import random { Rng }
+import ./draft { parse_draft }
+import ./edition { Recipe, Seed, draft_edition, make_edition }
 import ./reader { Objection, Reader, read_puzzle }
+import ./soundness { Unsound }
+import ./story { pick }
 
 fn check_text(text: Str) -> Reader {
   (puzzle_page, some(key_page)) = text.cut_text("\u{c}") else panic("there's no page break")
@@ -132,4 +136,95 @@ test "a reader objects to a wrong reason for a right finding" {
   )
 
   expect check_misprinted(1, right, wrong) fails Objection { .. }
+}
+
+fn printed(draft: Str, seed: Seed = 0) -> Text {
+  plain_text(draft_edition(parse_draft(draft), seed))
+}
+
+test "a case reads back as itself, with a new number that it then keeps" {
+  recipe = each(recipes_of_every_size())
+  text = plain_text(make_edition(recipe))
+  again = printed(text)
+  number = again.lines()[0].words().last() else panic("the title isn't blank")
+  expect number.starts_with("own-") and number.size == 12
+  expect again == text.replace(recipe.case_number(), number)
+  expect printed(again) == again
+}
+
+const three_blanks = """
+  Exactly one suspect ate the cake. Exactly one of the three is lying.
+  If: ?
+  Zoe\u{308} (she): ?
+  NAME: ?
+  """
+
+test "any story that's accepted reads back" (choices: List<u8>, words: Text) {
+  pieces: List<Text> = [
+    words,
+    " ",
+    "\n",
+    "\r",
+    "\u{c}",
+    "\u{feff}",
+    "\u{a0}",
+    wording.title,
+    " Case 1",
+    "Who ate the cake,",
+    "and who must be lying?",
+    "Exactly one suspect ate the cake.",
+    "Exactly one of the three is lying.",
+  ]
+
+  story = choices.map(choice => pieces[Int(choice) % pieces.size]).join(each("", "\n"))
+  draft = parse_draft("{story}\n{three_blanks}") catch _ { return }
+  text = plain_text(draft_edition(draft, 0))
+  expect printed(text, 1) == text
+}
+
+// Has any statements that a draft may have, including those that the maker would never write.
+fn random_draft(edit rng: Rng, size: Int) -> Text {
+  names = rng.sample(["Zoë", "If", "Either", "Alexandria", "Al", "NAME"], size)
+  var lines: List<Text> = ["It’s gone.", wording.rule_for(size, 1 + rng.below(size - 1))]
+  predicates = ["ate it", "didn’t eat the cake", "is lying", "is telling the truth"]
+  for speaker in names {
+    parts = rng.sample(names, 2)
+      .map(name => "{name} {predicates[rng.below(if name == speaker { 2 } else { 4 })]}")
+    form = pick(edit rng, [
+      "1.",
+      "1, and 2.",
+      "If 1, then 2.",
+      "Either 1 or 2, or both.",
+      "Either 1 or 2, but not both.",
+    ])
+    lines.push("{speaker}: “{form.replace("1", parts[0]).replace("2", parts[1])}”")
+  }
+
+  lines.join("\n")
+}
+
+// Returns whether the draft was printed.
+fn check_draft(words: Str) -> Bool {
+  reader = read_puzzle(words)
+  draft = parse_draft(words)
+  edition = draft_edition(draft, 0) catch Unsound(reason) {
+    expect reason.message(draft.story)
+      == (reader.dead_end() else "the key would need a second guess")
+    return false
+  }
+
+  text = plain_text(edition)
+  expect reader.dead_end() is none and check_text(text) == reader
+  expect printed(text) == text
+  true
+}
+
+test "a reader finds the same puzzle in a draft as in its text, and agrees with its key or its error" {
+  size = each(3..=6)
+  var rng = random.new(each(0..4)), printed_count = 0
+  for _ in 0..100 {
+    if check_draft(random_draft(edit rng, size)) { printed_count += 1 }
+  }
+
+  expect printed_count >= 10
 }

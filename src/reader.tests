@@ -337,17 +337,35 @@ fn Reader.check_answer(self, answer: Str, fitting: [Scenario], shown: [Assertion
   }
 }
 
-pub fn Reader.check_key(self, page: Str) {
-  fitting = @scenarios().filter(
+fn Reader.fitting_scenarios(self) -> List<Scenario> {
+  @scenarios().filter(
     scenario => scenario.liars.size == @liar_count
       and @names.all(name => @fits_speech(name, scenario))
   )
+}
+
+// Says why the puzzle's question has no answer, if it has none.
+pub fn Reader.dead_end(self) -> Text? {
+  fitting = @fitting_scenarios()
+  culprits = @names.filter(name => fitting.any(scenario => scenario.culprit == name))
+  if culprits.is_empty() { return "nobody can be guilty" }
+  if culprits.size > 1 {
+    return "more than one could be guilty: {culprits.join(", ")}"
+  }
+
+  if @names.any(name => fitting.all(scenario => scenario.liars.has(name))) { return none }
+
+  "no liar can be named"
+}
+
+pub fn Reader.check_key(self, page: Str) {
+  fitting = @fitting_scenarios()
   [culprit] = Set.of(fitting.map(scenario => scenario.culprit)).keys()
     else fail Objection { words: "Exactly one suspect ate the cake." }
 
   paragraphs = page.split_text("\n\n").list()
   cleared = paragraphs[1..paragraphs.size - 2].flat_map(paragraph => @check_elimination(paragraph))
-  insist(cleared.sorted() == @names.filter(name => name != culprit), page)
+  insist(cleared.sorted() == @names.filter(name => name != culprit).sorted(), page)
 
   closing = paragraphs[paragraphs.size - 2].lines()
   promised = if fitting.size == 1 { "the liars" } else { "some of the liars" }
