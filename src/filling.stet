@@ -8,8 +8,10 @@ import ./soundness { sound_key }
 
 pub data NoFilling {}
 
-// The search is limited by a count and not by the clock, so that a seed does the same anywhere.
+// The search is limited by counts and not by the clock, so that a seed does the same anywhere.
+// Looking for a key takes about a hundred times as long as drawing a filling and solving it.
 const max_draws = 100_000
+const max_keys_sought = 2000
 
 pub fn draft_key(edit rng: Rng, draft: Draft, draws: Int = max_draws) -> Key {
   claim if succeeds { keeps_what_was_written(result.solution.puzzle, draft) }
@@ -18,13 +20,20 @@ pub fn draft_key(edit rng: Rng, draft: Draft, draws: Int = max_draws) -> Key {
   if draft.statements.all(statement => statement is none) { return new_key(edit rng, draft) }
   if not draft.statements.has(none) { return sound_key(draw_filling(edit rng, draft)) }
 
-  var tried = Set<List<Statement>>()
+  var tried = Set<List<Statement>>(), keys_sought = 0
   for _ in 0..draws {
+    if keys_sought == max_keys_sought { break }
+
     puzzle = draw_filling(edit rng, draft)
     if tried.has(puzzle.statements) { continue }
     tried.add(puzzle.statements)
 
-    key = sound_key(puzzle) catch _ { continue }
+    key = sound_key(puzzle) catch reason {
+      if reason is :second_guess { keys_sought += 1 }
+      continue
+    }
+
+    keys_sought += 1
     if adds_no_flaw(puzzle, draft) { return key }
   }
 
