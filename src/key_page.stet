@@ -24,8 +24,11 @@ pub fn key_page(case_number: Str, key: Key, story: Story, looks: [Look]) -> Text
 
 // Uses the largest type in which all the reasoning fits above the answer.
 fn fitted_column(key: Key, story: Story, looks: [Look], explained: Reasoning) -> Column {
-  for size in reverse svg.smallest_type..=largest_type {
-    var column = Column { size }
+  var layouts = List<Column>()
+  for size in reverse svg.smallest_type..=largest_type { layouts.push(Column { size }) }
+  layouts.push(Column { size: svg.smallest_type, is_crowded: true })
+
+  for edit column in layouts {
     column.add_recap(key, story, looks)
     for section in explained.eliminations { column.add_section(section, looks, is_cleared: true) }
     column.add_section(explained.closing, looks, is_cleared: false)
@@ -35,17 +38,19 @@ fn fitted_column(key: Key, story: Story, looks: [Look], explained: Reasoning) ->
   fail Misfit { what: "the key" }
 }
 
-// Text in type of one size, which has been set down to `y`.
-type Column { size: Int, y: Int = top, parts: List<Html> = [] }
+// Text in type of one size, which has been set down to `y`. A crowded column makes room for the
+// longest keys with long names: its lines are closer, and its steps run below smaller portraits.
+type Column { size: Int, is_crowded: Bool = false, y: Int = top, parts: List<Html> = [] }
 
 const right_edge = margin + content_width
 const portrait_radius = 24
 const section_left = margin + 2 * portrait_radius + 12
 
 fn Column.add_paragraph(edit self, left: Int, style: Style, words: Str) {
-  rows = style.wrap(words, right_edge - left)
-  @parts.push(style.lines(left, @y, rows))
-  @y += rows.size * style.line_height()
+  spaced = Style { ..style, is_tight: @is_crowded }
+  rows = spaced.wrap(words, right_edge - left)
+  @parts.push(spaced.lines(left, @y, rows))
+  @y += rows.size * spaced.line_height()
 }
 
 // Puts a label beside the paragraph that's added next.
@@ -87,11 +92,14 @@ fn Column.add_section(edit self, section: Section, looks: [Look], is_cleared: Bo
   }
 
   @add_paragraph(section_left, heading_style, "{section.heading}. {section.premise}")
+  if @is_crowded { @y = max(@y, portraits_bottom) }
+
+  left = if @is_crowded { margin } else { section_left }
   for at, step in section.steps {
     is_contradiction = is_cleared and at == section.steps.size - 1
-    @add_label(section_left, Style { size: @size, color: faint_ink }, "{at + 1}.")
+    @add_label(left, Style { size: @size, color: faint_ink }, "{at + 1}.")
     style = Style { size: @size, color: if is_contradiction { accent } else { ink } }
-    @add_paragraph(section_left + @size * 3 / 2, style, step)
+    @add_paragraph(left + @size * 3 / 2, style, step)
   }
 
   @y = max(@y, portraits_bottom) + @gap()
@@ -99,7 +107,12 @@ fn Column.add_section(edit self, section: Section, looks: [Look], is_cleared: Bo
 
 // Suspects who share a section are drawn smaller, two to a row. Returns where they end.
 fn Column.add_portraits(edit self, looks: [Look]) -> Int {
-  radius = if looks.size == 1 { min(portrait_radius, 2 * @size) } else { portrait_radius / 2 }
+  radius = if looks.size == 1 and not @is_crowded {
+    min(portrait_radius, 2 * @size)
+  } else {
+    portrait_radius / 2
+  }
+
   for at, look in looks {
     @parts.push(
       look.portrait(margin + radius * (1 + 2 * (at % 2)), @y + radius * (1 + 2 * (at / 2)), radius)

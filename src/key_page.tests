@@ -1,4 +1,5 @@
-import ./edition { Recipe, Seed, make_edition }
+import ./draft { parse_draft }
+import ./edition { Recipe, Seed, draft_edition, make_edition }
 
 fn type_size(recipe: Recipe) -> Int {
   week = make_edition(recipe)
@@ -11,4 +12,16 @@ test "the usual key is in comfortable type" (seed: Seed) {
 
 test "the longest keys are still legible" {
   expect type_size(Recipe { seed: each(0..20), suspect_count: 6, liar_count: each(1..6) }) >= 10
+}
+
+// It has names of ten letters, and its key has all the 41 steps that one can have.
+const longest_key: [u8] = embed "../test/draft-longest-key.txt"
+
+test "the longest key fits with ordinary names of ten letters, but not with the widest" {
+  var week = draft_edition(parse_draft(longest_key), 0)
+  column = fitted_column(week.key, week.story, week.looks, reasoning(week.key, week.story))
+  expect column.is_crowded and column.size == 10
+
+  for edit person in week.story.people { person.name = "WWWWWWWWWWWW" }
+  expect week.key_svg() fails Misfit { what: "the key" }
 }

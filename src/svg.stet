@@ -43,9 +43,17 @@ table letter_width(letter: Char) -> Int {
   else                          => 1350
 }
 
-pub data Style { size: Int, color: Str = ink, is_bold: Bool = false, is_centered: Bool = false }
+pub data Style {
+  size: Int,
+  color: Str = ink,
+  is_bold: Bool = false,
+  is_centered: Bool = false,
+  is_tight: Bool = false,
+}
 
-pub fn Style.line_height(self) -> Int { @size * 4 / 3 }
+pub fn Style.line_height(self) -> Int {
+  if @is_tight { @size + 1 } else { @size * 4 / 3 }
+}
 
 pub fn Style.width(self, words: Str) -> Int {
   var thousandths = 0
