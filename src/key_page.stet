@@ -29,7 +29,7 @@ fn fitted_column(key: Key, story: Story, looks: [Look], explained: Reasoning) ->
   layouts.push(Column { size: svg.smallest_type, is_crowded: true })
 
   for edit column in layouts {
-    column.add_recap(key, story, looks)
+    if not column.add_recap(key, story, looks) { continue }
     for section in explained.eliminations { column.add_section(section, looks, is_cleared: true) }
     column.add_section(explained.closing, looks, is_cleared: false)
     if column.y <= answer_top { return column }
@@ -58,7 +58,8 @@ fn Column.add_label(edit self, left: Int, style: Style, label: Str) {
   @parts.push(style.line(left, @y + style.size, label))
 }
 
-fn Column.add_recap(edit self, key: Key, story: Story, looks: [Look]) {
+// Returns false if a statement won't fit on one line beside its speaker's name.
+fn Column.add_recap(edit self, key: Key, story: Story, looks: [Look]) -> Bool {
   puzzle = key.puzzle()
   bold = Style { size: @size, is_bold: true }
   @add_paragraph(margin, bold, wording.rule(puzzle))
@@ -71,11 +72,14 @@ fn Column.add_recap(edit self, key: Key, story: Story, looks: [Look]) {
   for speaker, statement in puzzle.statements {
     name_style = Style { ..bold, color: looks[speaker].palette.strong }
     @add_label(margin, name_style, story.people[speaker].name)
-    said = wording.speech(story, speaker, statement)
-    @add_paragraph(margin + indent, Style { size: @size }, "“{said}”")
+    said = "“{wording.speech(story, speaker, statement)}”"
+    style = Style { size: @size }
+    if not style.fits(said, content_width - indent, 1) { return false }
+    @add_paragraph(margin + indent, style, said)
   }
 
   @y += @gap()
+  true
 }
 
 fn Column.gap(self) -> Int { @size - 5 }

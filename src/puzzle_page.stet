@@ -9,6 +9,7 @@ import ./wording
 const middle = page_width / 2
 const story_top = 126
 const story_width = 510
+const story_height = 80
 const rule_top = 212
 const lineup_top = 272
 const lineup_height = 696
@@ -50,7 +51,7 @@ fn opening(words: Str) -> Html {
   }
 
   style = Style { size: 16 }.shrunk_until(
-    trial => trial.fits(words, story_width, (rule_top - story_top) / trial.line_height())
+    trial => trial.fits(words, story_width, story_height / trial.line_height())
   ) else fail Misfit { what: "the story" }
   style.lines(margin, story_top, style.wrap(words, story_width))
 }

@@ -11,13 +11,14 @@ SIZES = [(suspects, liars) for suspects in range(3, 7) for liars in range(1, sus
 # program's own estimates. Helvetica and Arial have the same widths.
 WIDTHS = {
     "normal": {
-        222: "ijl’", 278: "ftI .,:·", 333: "r-“”", 500: "cksvxyzJ", 556: "abdeghnopquL0123456789?",
-        611: "FTZ", 667: "ABEKPSVXY", 722: "wCDHNRU", 778: "GOQ", 833: "mM", 944: "W",
+        222: "ijl’", 278: "ftI .,:·ï", 333: "r-“”", 500: "cksvxyzJ", 556: "abdeëghnopquLŁ0123456789?",
+        611: "FTZ", 667: "ABEKPSVXY&", 722: "wCDHNRU", 778: "GOQ", 833: "mM", 944: "W",
+        191: "'", 375: "ť", 584: "<>", 1000: "Æ—", 1015: "@",
     },
     "bold": {
-        278: "ijlI .,·’", 333: "ft:-", 389: "r", 500: "z“”", 556: "aceksvxyJ0123456789",
-        611: "bdghnopquFLTZ?", 667: "EPSVXY", 722: "ABCDHKNRU", 778: "wGOQ", 833: "M", 889: "m",
-        944: "W",
+        278: "ijlI .,·’ï", 333: "ft:-", 389: "r", 500: "z“”", 556: "aceëksvxyJ0123456789",
+        611: "bdghnopquFLŁTZ?", 667: "EPSVXY", 722: "ABCDHKNRU", 778: "wGOQ", 833: "M", 889: "m",
+        944: "W", 479: "ť", 1000: "Æ",
     },
 }
 LETTER_WIDTHS = {

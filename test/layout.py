@@ -44,9 +44,10 @@ def check(page):
             assert any(panel.box.contains(label.box) for panel in page.panels), f"{label} is unseen"
 
 
-for recipe in [(seed, *size) for seed in SEEDS for size in SIZES] + EXTREMES:
-    for page in draw(*recipe):
-        try:
-            check(page)
-        except AssertionError as error:
-            raise SystemExit(f"case {recipe}: {error}")
+if __name__ == "__main__":
+    for recipe in [(seed, *size) for seed in SEEDS for size in SIZES] + EXTREMES:
+        for page in draw(*recipe):
+            try:
+                check(page)
+            except AssertionError as error:
+                raise SystemExit(f"case {recipe}: {error}")

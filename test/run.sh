@@ -88,3 +88,28 @@ echo precious > ../elsewhere/diary
 ln -s ../elsewhere/diary case-1-4-2-key.svg
 expect_exit 1 "$PROGRAM" --seed 1
 expect_text ../elsewhere/diary precious
+
+# However a draft is named, it's read from where the shell would look for it.
+"$PROGRAM" --seed 1 --text > ../elsewhere/draft
+ln -s ../elsewhere/draft linked_draft
+for draft in ../elsewhere/draft link/draft linked_draft "$PWD/linked_draft"; do
+  expect_exit 0 "$PROGRAM" --from "$draft"
+  rm case-own-50d8e732-puzzle.svg case-own-50d8e732-key.svg
+  for folder in link week; do
+    expect_exit 0 "$PROGRAM" --from "$draft" --out $folder
+    rm $folder/case-own-50d8e732-puzzle.svg $folder/case-own-50d8e732-key.svg
+  done
+done
+
+# A draft may be in --out's folder, but the limits let no link lead out of that.
+cp linked_draft draft
+expect_exit 0 "$PROGRAM" --from draft --out .
+for draft in link/draft linked_draft; do
+  expect_exit 1 "$PROGRAM" --from $draft --out .
+  expect_text err 'access is denied'
+done
+
+for unreadable in lost lost/draft week; do
+  expect_exit 1 "$PROGRAM" --from $unreadable
+  expect_text err $unreadable
+done

@@ -97,7 +97,8 @@ def check_key_page(page, lineup, text):
     headings = [each for each in page.labels if each.words.startswith(("Ruling out", "That leaves"))]
     tops = [heading.box.top - heading.size / 2 for heading in headings] + [answer.top]
     for heading, top, bottom in zip(headings, tops, tops[1:]):
-        names = [word for word in re.findall(r"\w+", heading.words.split(".")[0]) if word in lineup]
+        section = words_in(page, page.box._replace(top=top, bottom=bottom))
+        names = [word for word in re.findall(r"\w+", section.split(".")[0]) if word in lineup]
         faces = [face(each) for each in page.pictures if top <= each.box.top < bottom]
         assert faces == [face(lineup[name].portrait) for name in names], f"wrong faces by {heading}"
 
@@ -128,12 +129,13 @@ def check(seed, suspects):
     return len(culprits) > 1
 
 
-for suspects in range(3, 7):
-    changes_culprit = []
-    for seed in SEEDS:
-        try:
-            changes_culprit.append(check(seed, suspects))
-        except AssertionError as error:
-            raise SystemExit(f"seed {seed} with {suspects} suspects: {error}")
+if __name__ == "__main__":
+    for suspects in range(3, 7):
+        changes_culprit = []
+        for seed in SEEDS:
+            try:
+                changes_culprit.append(check(seed, suspects))
+            except AssertionError as error:
+                raise SystemExit(f"seed {seed} with {suspects} suspects: {error}")
 
-    assert any(changes_culprit), "no two pages that were compared have different culprits"
+        assert any(changes_culprit), "no two pages that were compared have different culprits"

@@ -1,0 +1,98 @@
+#!/usr/bin/env python3
+# Holds the pages of drafts to the same checks as those of seeds, and checks that a refused draft
+# leaves nothing behind, and that the search gives up in time.
+import os
+import resource
+import subprocess
+from pathlib import Path
+
+import layout
+import whos_who
+from drawing import SIZES, read_page
+
+NUMBERS = "none one two three four five six".split()
+
+ORDINARY_STORY = (
+    "The cake was meant for R&D's <big> launch on Wednesday morning — Mohammadou had ordered it "
+    "weeks ago. When the management came down from the boardroom, someone had left a warm spoon "
+    "among some crumbs."
+)
+assert len(ORDINARY_STORY) == 200
+
+STORIES = ["Gone.", ORDINARY_STORY, ORDINARY_STORY.upper(), ORDINARY_STORY * 2, "@—Æ@—Æ " * 30]
+CASTS = [
+    "Mohammadou Montgomery Emmanuelle Wilhelmina Bernadette Gwendoline".split(),
+    "Zoë Al Łukasz Anaïs If NAME".split(),
+    "Illillillill Iïïïïïïïïïïï Aťťťťťťťťťťť ÆÆÆÆÆÆÆÆ WWWWWWWWWW Mmmmmmmmmmm".split(),
+]
+
+
+def draft(story, names, liars, statements=()):
+    verb = "is" if liars == 1 else "are"
+    rule = f"Exactly {NUMBERS[liars]} of the {NUMBERS[len(names)]} {verb} lying."
+    lineup = [f"{name}: {said}" for name, said in zip(names, [*statements, *"??????"])]
+    return "\n".join([story, f"Exactly one suspect ate the cake. {rule}", *lineup])
+
+
+def run(words, *options):
+    Path("draft.txt").write_text(words, encoding="utf-8")
+    command = [os.environ["PROGRAM"], "--from", "draft.txt", *map(str, options)]
+    return subprocess.run(command, capture_output=True, encoding="utf-8")
+
+
+# Returns the suspects' faces.
+def check_pages(words, seed):
+    saved = run(words, "--seed", seed)
+    assert saved.returncode == 0, f"{saved.stderr} for {words}"
+    puzzle_page, key_page = map(read_page, saved.stdout.splitlines())
+    puzzle_text, key_text = run(words, "--seed", seed, "--text").stdout.split("\f")
+    layout.check(puzzle_page)
+    layout.check(key_page)
+
+    lineup = whos_who.read_lineup(puzzle_page)
+    whos_who.check_puzzle_page(puzzle_page, lineup, puzzle_text)
+    whos_who.check_key_page(key_page, lineup, key_text)
+    reasoning = " ".join(key_text.split("\n\n", 1)[1].split())
+    assert whos_who.words_in(key_page, key_page.box).endswith(reasoning), "the key has other words"
+    return [whos_who.face(suspect.portrait) for suspect in lineup.values()]
+
+
+def check_refusal(words, code, error):
+    result = run(words, "--out", "refused")
+    assert (result.returncode, result.stdout) == (code, ""), result
+    assert error in whos_who.only(result.stderr.splitlines()), result
+    assert not os.path.exists("refused")
+
+
+for cast in CASTS:
+    faces = {}
+    for suspects, liars in SIZES:
+        for seed, story in enumerate(STORIES):
+            drawn = check_pages(draft(story, cast[:suspects], liars), seed)
+            assert faces.setdefault(suspects, drawn) == drawn, "the same cast has other faces"
+
+check_pages(Path(__file__).with_name("draft-longest-key.txt").read_text(encoding="utf-8"), 0)
+
+# Five suspects share a section of the key.
+check_pages(draft("Gone.", CASTS[0], 1, ["I didn't eat it."] + ["Mohammadou ate it."] * 5), 0)
+
+check_refusal(draft("Gone.", ["Al", "Bo", "cy"], 1), 2, "line 5")
+check_refusal(draft("Gone.", CASTS[1], 1, ["Al ate it."] * 6), 3, "nobody can be guilty")
+check_refusal(draft("Gone.", CASTS[1][:5] + ["W" * 12], 1), 2, "won’t fit")
+
+novel = draft(f"{ORDINARY_STORY}\n" * 5000, CASTS[0], 3)
+check_refusal(novel, 2, "won’t fit")
+text = run(novel, "--text").stdout
+assert text.count(ORDINARY_STORY) == 5000 and run(text, "--text").stdout == text
+
+
+# This goes by the processor's time, which other scripts that are running don't add to.
+def seconds_used():
+    usage = resource.getrusage(resource.RUSAGE_CHILDREN)
+    return usage.ru_utime + usage.ru_stime
+
+
+start = seconds_used()
+paradox = draft("Gone.", CASTS[1], 3, ["Al is lying.", "Zoë is telling the truth."])
+check_refusal(paradox, 3, "found no statements that work")
+assert seconds_used() - start < 5, "the search took too long to give up"
