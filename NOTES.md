@@ -4,6 +4,9 @@
 - Is a statement that can't be true a confession? A draft can have Priya say "Tom ate the cake, and
   Zoë ate it". Today's test is that it can't be true unless its speaker is guilty, so that's warned
   of as "Priya confesses". It may deserve words of its own, or no warning.
+- Should the program be allowed to read any file? It may read just the draft, and so the runtime
+  refuses, with exit code 1, one that's named by a link that leads out of `--out`'s folder. Its real
+  name works. `may read anything` in package.stet would lift that.
 
 ## Rules that must always hold
 1. Exactly one suspect can be guilty under the printed rule, and the key names that one.

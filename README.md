@@ -8,17 +8,19 @@ rules out each innocent suspect by a short contradiction, and then names those w
     tmp/main --out tmp/this-week                # a new puzzle: four suspects, and exactly two lie
     tmp/main --suspects 6 --liars 3 --out tmp   # a harder one
     tmp/main --seed 1 --text                    # prints case 1-4-2 and its key as text
+    tmp/main --from draft.txt --out tmp         # your own cast, story and statements
 
 | Option | Meaning |
 |-|-|
 | `--suspects N` | 3 to 6, and 4 by default |
 | `--liars N` | Exactly how many lie: at least 1, fewer than the suspects, and 2 by default |
 | `--seed N` | Makes the same puzzle again. A page's case number is SEED-SUSPECTS-LIARS |
+| `--from FILE` | Makes the puzzle from your own draft, and can't have `--suspects` or `--liars` |
 | `--out FOLDER` | Where to save case-NUMBER-puzzle.svg and case-NUMBER-key.svg, if not in the current folder |
 | `--text` | Prints both pages as text, with a form feed between them, and saves nothing |
 
-It exits with 2 for a wrong option, and with 1 if it can't save the pages or write its output.
-[test/seed-1.txt](test/seed-1.txt) is a whole puzzle with its key.
+It exits with 2 for a wrong option, and with 1 if it can't read the draft, save the pages or write
+its output. [test/seed-1.txt](test/seed-1.txt) is a whole puzzle with its key.
 
 In a few cases, someone confesses in other words, or two statements mean the same. A run without
 `--seed` skips those. A seed that's given still makes its puzzle, with a line on standard error for
@@ -30,6 +32,36 @@ each flaw. The exit code is still 0, even if that line can't be written.
 The pages are only made to fit in the fonts that they name: Helvetica, Arial or Liberation Sans, and
 for the title Georgia, Liberation Serif or Times New Roman. Georgia hasn't been tried. In a wider
 font, such as DejaVu, words may touch the edges of their bubbles.
+
+## Your own draft
+A draft is a UTF-8 file with a story, the rule, and a line for each suspect. Any `--text` output is
+a draft too, so you can start from a case and edit it.
+
+    The cake was meant for Tom's last day.
+    Exactly one suspect ate the cake. Exactly one of the three is lying.
+    Priya (she): If Tom is lying, then Zoë ate the cake.
+    Tom (he): I didn't eat it.
+    Zoë: ?
+
+- A name is 2 to 12 Latin letters, with any accents, and starts with a capital. "(she)" or "(he)"
+  chooses the kind of face.
+- A statement is "A.", "A, and B.", "If A, then B.", "Either A or B, or both." or "Either A or B,
+  but not both." A and B say that a suspect, or "I", "ate the cake", "didn't eat the cake", "is
+  lying" or "is telling the truth", and "it" will do for "the cake". Nobody may speak of their own
+  honesty, or of one suspect twice.
+- A statement of `?` is written for you, afresh on each run unless you give `--seed`. The search
+  gives up within five seconds: after 100,000 tries, or after looking for 2,000 keys, which takes
+  about half a second. It never gives up if all the statements are `?`.
+
+The case number is `own-` and a checksum of the puzzle's words, so an edited puzzle gets new files.
+Your own confessions and repeats are printed, with a warning. A refused draft saves nothing.
+
+| Exit code | The draft is refused because |
+|-|-|
+| 2 | It breaks a rule above. The error says what's wrong, and on which line |
+| 2 | Its words won't fit on the pages in type of 10 px, which `--text` doesn't mind. There's room for an ordinary story of about 500 characters, and ordinary names of 10 letters |
+| 3 | Nobody can be guilty, more than one could be, no liar can be named, or the key would need a second guess |
+| 3 | The search found no statements that work |
 
 ## How far to trust it
 **Proved,** of the puzzle before it's put into words:
@@ -50,11 +82,20 @@ These take the meaning of a statement as given, and don't say that a puzzle is e
 - A seed gives the same names, story and faces whatever the count of liars, which changes the
   puzzle. Putting them on the page is only tested.
 - `--text` saves nothing.
-- Without `--seed`, nobody confesses and no two statements mean the same, whatever their words.
+- Without `--seed` or `--from`, nobody confesses and no two statements mean the same, in any words.
   That's checked on every such run, by a check that's proved to drop just those puzzles.
 - A run warns just when it has saved or printed a puzzle with one of those flaws, and the list of
   flaws has just the suspects and pairs at fault. That each gets one line, with the right words and
   in the right order, is only tested.
+
+**Proved of a draft,** once it's been read. Reading its words and printing them are only tested.
+- Its puzzle has the draft's story, cast and rule, and each written statement with its speaker.
+  Exactly one suspect can be guilty in it.
+- No written statement speaks of its speaker's honesty or of one suspect twice, and no filled one is
+  a confession or a repeat. Those are checked on every run.
+- The check of its statements finds that nobody can be guilty, that more than one could be, or that
+  no liar can be named, just when that's the first that applies. Reporting it is only tested.
+- Words that are found not to fit leave no file or folder behind.
 
 **Checked on every run,** which stops before it prints a key that fails: each step follows from one
 clue and from what's already known, each innocent suspect has an argument that ends in a
@@ -84,9 +125,14 @@ code that draws the puzzle's page never calls the functions that say whether a s
   allow. A very slight bias could pass that.
 - That the pages say the same as the text, that each bubble points at its speaker, and that the key
   shows the right faces, with the culprit's by the answer.
+- That every statement that a draft may have reads back as it was printed, and that `--text` output
+  reads back as itself. The model of a reader agrees with the key or the error of 1,600 random
+  drafts, though it takes "a second guess" on trust.
+- That a draft of all `?` keeps the rules of a new puzzle, and that the search gives up in time.
+- That a cast keeps its faces, and that a draft's pages pass the same checks as a seed's.
 - That words and pictures stay inside the margins and clear of each other, in type of 10 px or more.
   That's by Helvetica's widths, which Arial and Liberation Sans share, and by an estimate for the
-  title.
+  title. A character that those fonts lack is given generous room, but isn't measured.
 
 The scripts in test/ need python3.
 
@@ -94,4 +140,5 @@ The scripts in test/ need python3.
 In src/, `puzzle` defines the logic, and `solver` tries every combination. `search` proposes
 arguments, `argument` checks them, and `key` puts them together. `maker` draws puzzles until one is
 good. `story`, `wording` and `reasoning` supply the English, and `portrait`, `puzzle_page` and
-`key_page` the pictures.
+`key_page` the pictures. `draft` and `statement_parser` read a draft, `soundness` judges its
+statements, and `filling` writes those that it leaves out.
