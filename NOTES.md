@@ -1,28 +1,31 @@
 # Notes
 
 ## Open questions about the spec
-- Is a statement that can't be true a confession? A draft can have Priya say "Tom ate the cake, and
-  Zoë ate it". Today's test is that it can't be true unless its speaker is guilty, so that's warned
-  of as "Priya confesses". It may deserve words of its own, or no warning.
-- Should the program be allowed to read any file? It may read just the draft, and so the runtime
-  refuses, with exit code 1, one that's named by a link that leads out of `--out`'s folder. Its real
-  name works. `may read anything` in package.stet would lift that.
+- What should `--answer` say when the clues don't settle every liar, as in case 31-4-2? The ticket's
+  "The two liars were …" would have to accuse someone who may be truthful, or list too few, against
+  rules 3 and 2. For now it gives the rule's count and just those who must be lying: "The two liars
+  included Abe, but the clues don’t settle who else lied."
 
 ## Rules that must always hold
 1. Exactly one suspect can be guilty under the printed rule, and the key names that one.
 2. The count of liars is exact: "exactly two" never means "at least two" or "at most two".
-3. The key calls someone a liar only if that is forced.
+3. The key calls someone a liar only if that is forced, and so does the one-line answer.
 4. Every statement that uses the word "or" makes clear whether both parts may be true.
 5. The key rules out every innocent suspect by a real contradiction, and no step uses anything that
    the reader doesn't know yet.
 6. The puzzle's page doesn't give the answer away.
 7. The same options make the same puzzle, so a lost key can be made again.
 8. A key says "Now the liars can be named" just when it goes on to name every liar.
-9. A run that succeeds warns just when someone confesses or two statements mean the same.
+9. A run that succeeds warns just when someone confesses, a statement can never be true, or two
+   statements mean the same.
 10. Every statement that the columnist wrote is printed with its speaker and its meaning unchanged.
 11. A draft is printed only if exactly one suspect can be guilty.
 12. Any `--text` output, read back as a draft, gives the same text again, except that a seed's case
     number becomes an `own-` one.
+13. `--answer` prints one line, with the same case number and culprit as the full key for the same
+    options.
+14. `--answer` saves nothing.
+15. The program may read nothing but its draft and the places where it saves.
 
 ## Other rules
 - The puzzle and its key are two files, each an A4 page.
@@ -38,8 +41,12 @@
 - Nobody talks about their own honesty. Unless the columnist wrote it, nobody confesses, and no two
   suspects say the same thing. In a new puzzle, nobody confesses or repeats another in other words
   either, as by clearing everyone else or by turning an "if" around.
-- Warnings of confessions come first, in the suspects' order. Pairs follow, with the earlier suspect
-  named first, ordered by that suspect and then by the other. Three who say the same make three pairs.
+- A statement that can never be true isn't a confession. It's one that's false whoever ate the cake
+  and whoever lies. As with the other warnings, the count of liars plays no part in that.
+- Warnings of confessions and of statements that can never be true come first, together in the
+  suspects' order. Pairs follow, with the earlier suspect named first, ordered by that suspect and
+  then by the other. Three who say the same make three pairs. Two statements that can never be true
+  are a pair too.
 - Warnings come after the puzzle is saved or printed, and never on standard output or on a page. A
   run that fails gives only its error.
 - At least one suspect is forced to be lying. In a new puzzle, everyone is mentioned, and the
@@ -67,7 +74,7 @@
 - The story can't be empty. Nor can its lines, once joined, be a rule or contain the closing
   question, since that couldn't be read back.
 - The story is printed as it was typed. If it has a control character that SVG can't hold, it's
-  refused with exit code 2, except with `--text`.
+  refused with exit code 2, except with `--text` or `--answer`.
 - An accent may be typed as a separate character, and it's the same name either way. A name is
   printed as it's spelled before its colon. Names that differ only in their capitals are different.
 - A statement needs its capitals, commas and full stop, and has both quotation marks or neither.
@@ -76,4 +83,7 @@
   neither gets a face that could be anyone's. `--text` leaves those marks out, so a draft that's
   read back may have other faces under the same case number.
 - A `?` is never filled with something that's true whatever happened.
-- A seed gives the same filling, or gives up, on any machine, and with or without `--text`.
+- A seed gives the same filling, or gives up, on any machine, and with or without `--text` or
+  `--answer`.
+- `--answer` asks for `--seed` only if a statement is `?`, and not for a question mark in the story.
+  A mistake in the draft is reported before that, and no filling is tried.
