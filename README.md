@@ -54,7 +54,9 @@ a draft too, so you can start from a case and edit it.
   about half a second. It never gives up if all the statements are `?`.
 
 The case number is `own-` and a checksum of the puzzle's words, so an edited puzzle gets new files.
-Your own confessions and repeats are printed, with a warning. A refused draft saves nothing.
+Your own confessions and repeats are printed, with a warning. So is a statement such as "Tom ate the
+cake, and Zoë ate it", whose warning is "Priya’s statement can never be true". A refused draft saves
+nothing.
 
 | Exit code | The draft is refused because |
 |-|-|
@@ -82,8 +84,9 @@ These take the meaning of a statement as given, and don't say that a puzzle is e
 - A seed gives the same names, story and faces whatever the count of liars, which changes the
   puzzle. Putting them on the page is only tested.
 - `--text` saves nothing.
-- Without `--seed` or `--from`, nobody confesses and no two statements mean the same, in any words.
-  That's checked on every such run, by a check that's proved to drop just those puzzles.
+- Without `--seed` or `--from`, nobody confesses or says what can never be true, and no two
+  statements mean the same, in any words. That's checked on every such run, by a check that's proved
+  to drop just those puzzles.
 - A run warns just when it has saved or printed a puzzle with one of those flaws, and the list of
   flaws has just the suspects and pairs at fault. That each gets one line, with the right words and
   in the right order, is only tested.
@@ -92,7 +95,7 @@ These take the meaning of a statement as given, and don't say that a puzzle is e
 - Its puzzle has the draft's story, cast and rule, and each written statement with its speaker.
   Exactly one suspect can be guilty in it.
 - No written statement speaks of its speaker's honesty or of one suspect twice, and no filled one is
-  a confession or a repeat. Those are checked on every run.
+  a confession, a repeat or never true. Those are checked on every run.
 - The check of its statements finds that nobody can be guilty, that more than one could be, or that
   no liar can be named, just when that's the first that applies. Reporting it is only tested.
 - Words that are found not to fit leave no file or folder behind.

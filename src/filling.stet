@@ -53,7 +53,7 @@ spec fn has_only_written_flaws(puzzle: Puzzle, draft: Draft) -> Bool {
     every speaker, written in draft.statements {
       if written is none and has_flaw(puzzle, flaw) {
         match flaw {
-          :confession(who) => who != speaker
+          :confession(who) | :never_true(who) => who != speaker
           :echo(earlier, later) => earlier != speaker and later != speaker
         }
       }

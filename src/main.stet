@@ -5,7 +5,7 @@ import system
 import ./draft { parse_draft }
 import ./edition { Edition, Recipe, Seed, draft_edition, make_edition }
 import ./filling { NoFilling }
-import ./maker { Flaw, flaws, nobody_confesses, nobody_repeats_another }
+import ./maker { Flaw, each_allows_innocence, flaws, nobody_repeats_another }
 import ./plain_text { plain_text }
 import ./puzzle { LiarCount, SuspectCount }
 import ./soundness { Unsound }
@@ -38,7 +38,7 @@ const fresh_seeds = 1_000_000_000
 fn choose_edition(options: Options) -> Edition {
   claim result.key.solution.puzzle.statements.size == (options.suspects else usual_suspects)
   claim result.key.solution.puzzle.liar_count == (options.liars else usual_liars)
-  claim if options.seed is none { nobody_confesses(result.key.solution.puzzle) }
+  claim if options.seed is none { each_allows_innocence(result.key.solution.puzzle) }
   claim if options.seed is none { nobody_repeats_another(result.key.solution.puzzle) }
 
   suspect_count = options.suspects else usual_suspects
@@ -115,6 +115,7 @@ fn warning(edition: Edition, flaw: Flaw, options: Options) -> Text {
   people = edition.story.people
   what = match flaw {
     :confession(speaker) => "{people[speaker].name} confesses"
+    :never_true(speaker) => "{people[speaker].name}’s statement can never be true"
     :echo(earlier, later) => "{people[earlier].name} and {people[later].name} say the same thing"
   }
 
@@ -136,10 +137,12 @@ fn main() -> u8 {
   claim before cli.read<Options>(prints_help: prints) { not prints }
   claim before cli.report(stop) { stop.reason != :help }
 
-  // It warns just when a puzzle has been delivered in which someone confesses or repeats another.
+  // It warns just when a puzzle has been delivered in which someone confesses, says what can never
+  // be true or repeats another.
   claim before io.print_error(_) { deliver returned _ }
   claim after deliver(delivered, _) returned _ {
-    if nobody_confesses(delivered.key.puzzle()) and nobody_repeats_another(delivered.key.puzzle()) {
+    if each_allows_innocence(delivered.key.puzzle())
+        and nobody_repeats_another(delivered.key.puzzle()) {
       io.print_error never called
     } else {
       io.print_error called

@@ -298,6 +298,22 @@ test "a draft with a confession is saved, with a warning that has no advice" wit
   })
 }
 
+const never_true_lineup = """
+  Priya: Tom ate the cake, and Zoë ate it.
+  Tom: I didn't eat the cake.
+  Zoë: Priya didn't eat the cake.
+  """
+
+test "a statement that can never be true has a warning of its own" with scenarios {
+  arguments = each("--text", "--out week")
+  with_tool(() => {
+    result = run_draft(draft_of_three(never_true_lineup), arguments)
+    expect result.exit_code == 0
+    expect result.stderr
+      == "whodunit: warning: in case own-49dfd779, Priya’s statement can never be true\n"
+  })
+}
+
 test "a bare or is refused with its line, and both ways to mend it" with scenarios {
   draft = draft_of_three(
     "\nPriya: Tom is lying.\nTom: Either Priya is lying or Zoë ate the cake.\nZoë: I didn't eat the cake."

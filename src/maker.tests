@@ -112,3 +112,24 @@ test "confessions come first, and then every pair, by its earlier suspect and th
     :echo(cleo, dev),
   ]
 }
+
+test "a statement that can never be true isn't a confession, but has the same place in the order" {
+  statements: List<Statement> = [
+    :plain(guilty(ada)),
+    :joined(guilty(ada), :both, guilty(cleo)),
+    :plain(guilty(cleo)),
+    :joined(guilty(dev), :both, guilty(ben)),
+  ]
+
+  expect flaws(Puzzle { statements, liar_count: 1 })
+    == [:confession(ada), :never_true(ben), :confession(cleo), :never_true(dev), :echo(ben, dev)]
+}
+
+test "a statement that only the count of liars rules out has no flaw" {
+  statements: List<Statement> = [
+    :joined(lying(ben), :both, lying(cleo)),
+    :plain(innocent(ben)),
+    :plain(innocent(cleo)),
+  ]
+  expect flaws(Puzzle { statements, liar_count: 1 }) == []
+}

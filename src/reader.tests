@@ -111,13 +111,15 @@ fn Reader.fits_speech(self, speaker: Str, scenario: Scenario) -> Bool {
   @speeches[speaker].is_true(scenario) != scenario.liars.has(speaker)
 }
 
-// Says who confesses, and then who says the same as whom.
+// Says who confesses or can't be right, and then who says the same as whom.
 pub fn Reader.complaints(self) -> List<Text> {
   meanings = @names.map(name => @scenarios().filter(scenario => @speeches[name].is_true(scenario)))
-  var confessions = List<Text>(), echoes = List<Text>()
+  var singles = List<Text>(), echoes = List<Text>()
   for at, name in @names {
-    if meanings[at].all(scenario => scenario.culprit == name) {
-      confessions.push("{name} confesses")
+    if meanings[at].is_empty() {
+      singles.push("{name}’s statement can never be true")
+    } else if meanings[at].all(scenario => scenario.culprit == name) {
+      singles.push("{name} confesses")
     }
 
     for later in at + 1..@names.size {
@@ -127,7 +129,7 @@ pub fn Reader.complaints(self) -> List<Text> {
     }
   }
 
-  confessions + echoes
+  singles + echoes
 }
 
 // A premise is "Ada lying", and a finding is "Ada would be lying" or "Ada is lying".
