@@ -1,11 +1,28 @@
 // Writes an edition as plain text, for pasting into a column.
 import ./edition { Edition }
-import ./reasoning { reasoning }
+import ./puzzle { Account }
+import ./reasoning { culprit_sentence, liars_sentence, reasoning }
 import ./wording
 
 // A form feed starts a new page, which keeps the key away from the puzzle in print.
 pub fn plain_text(edition: Edition) -> Text {
   "{puzzle_text(edition)}\n\u{c}\n{key_text(edition)}\n"
+}
+
+// The key in one line, without its reasoning.
+pub fn answer_line(edition: Edition) -> Text {
+  // It opens with the case number, and with the only suspect who can be guilty.
+  claim every account: Account {
+    if edition.key.puzzle().allows(account) {
+      result.starts_with(
+        "Case {edition.case_number}: {edition.story.people[account.culprit].name} ate the cake. "
+      )
+    }
+  }
+
+  culprit = culprit_sentence(edition.key, edition.story)
+  liars = liars_sentence(edition.key, edition.story)
+  "Case {edition.case_number}: {culprit} {liars}\n"
 }
 
 fn puzzle_text(edition: Edition) -> Text {

@@ -1,7 +1,7 @@
 import random { Rng }
 import ./draft { parse_draft }
 import ./edition { Recipe, Seed, draft_edition, make_edition }
-import ./reader { Objection, Reader, read_puzzle }
+import ./reader { Objection, Reader, answer_by_hand, read_puzzle }
 import ./soundness { Unsound }
 import ./story { pick }
 
@@ -13,8 +13,11 @@ fn check_text(text: Str) -> Reader {
 }
 
 fn check_edition(recipe: Recipe) {
-  reader = check_text(plain_text(make_edition(recipe)))
+  edition = make_edition(recipe)
+  text = plain_text(edition)
+  reader = check_text(text)
   expect reader.names.size == recipe.suspect_count and reader.liar_count == recipe.liar_count
+  expect answer_line(edition) == answer_by_hand(text)
 }
 
 fn recipes_of_every_size() -> List<Recipe> {
@@ -81,6 +84,13 @@ test "a reader agrees with the rarer ways to leave liars unsettled" {
   recipe = Recipe { seed, suspect_count, liar_count }
   expect plain_text(make_edition(recipe)).contains("{remark} lying, but")
   check_edition(recipe)
+}
+
+// In case 31-4-2, Abe lies, and so does either Bilal or Delia.
+test "the one-line answer accuses nobody who's unsettled, and still has the rule's count" {
+  expect answer_line(make_edition(Recipe { seed: 31, suspect_count: 4, liar_count: 2 }))
+    == "Case 31-4-2: Chen ate the cake. "
+      + "The two liars included Abe, but the clues don’t settle who else lied.\n"
 }
 
 // Has the reader check a case with a misprint in it.
@@ -215,6 +225,7 @@ fn check_draft(words: Str) -> Bool {
 
   text = plain_text(edition)
   expect reader.dead_end() is none and check_text(text) == reader
+  expect answer_line(edition) == answer_by_hand(text)
   expect printed(text) == text
   true
 }

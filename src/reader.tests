@@ -375,3 +375,28 @@ pub fn Reader.check_key(self, page: Str) {
   shown = @check_steps(culprit, closing[1..], :actual)
   @check_answer(paragraphs[paragraphs.size - 1], fitting, shown)
 }
+
+// Returns the line that the columnist would type under next week's puzzle.
+pub fn answer_by_hand(page: Str) -> Text {
+  case_number = page.lines()[0].words().last() else fail Objection { words: page }
+  reader = read_puzzle(page)
+  fitting = reader.fitting_scenarios()
+  liars = reader.names.filter(name => fitting.all(scenario => scenario.liars.has(name)))
+
+  var who = copy liars[0]
+  for at in 1..liars.size {
+    who.add(if at == liars.size - 1 { " and " } else { ", " })
+    who.add(liars[at])
+  }
+
+  count = numbers[reader.liar_count]
+  ending = if fitting.size > 1 {
+    "{count} liars included {who}, but the clues don’t settle who else lied"
+  } else if liars.size > 1 {
+    "{count} liars were {who}"
+  } else {
+    "liar was {who}"
+  }
+
+  "Case {case_number}: {fitting[0].culprit} ate the cake. The {ending}.\n"
+}

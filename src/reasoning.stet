@@ -71,7 +71,7 @@ fn answer(key: Key, story: Story) -> List<Text> {
   truthful = key.solution.suspects_found(:truthful)
   unsettled = key.solution.suspects_found(:unsettled)
 
-  var lines: List<Text> = ["{story.people[key.solution.culprit].name} ate the cake."]
+  var lines: List<Text> = [culprit_sentence(key, story)]
   if not liars.is_empty() { lines.push("{finding(story, liars, :lying, :actual)}.") }
   if not truthful.is_empty() {
     lines.push("{finding(story, truthful, :truthful, :actual)}.")
@@ -84,6 +84,21 @@ fn answer(key: Key, story: Story) -> List<Text> {
   }
 
   lines
+}
+
+pub fn culprit_sentence(key: Key, story: Story) -> Text {
+  "{story.people[key.solution.culprit].name} ate the cake."
+}
+
+// Gives the rule's count of liars, but names only those who must be lying.
+pub fn liars_sentence(key: Key, story: Story) -> Text {
+  liars = key.solution.suspects_found(:lying)
+  who = names(story, liars)
+  count = key.puzzle().liar_count
+  if count == 1 { return "The liar was {who}." }
+  if liars.size == count { return "The {number_word(count)} liars were {who}." }
+
+  "The {number_word(count)} liars included {who}, but the clues don’t settle who else lied."
 }
 
 // Under a false supposition a suspect only "would be" lying, so that nobody is wrongly accused.
