@@ -9,6 +9,7 @@ rules out each innocent suspect by a short contradiction, and then names those w
     tmp/main --suspects 6 --liars 3 --out tmp   # a harder one
     tmp/main --seed 1 --text                    # prints case 1-4-2 and its key as text
     tmp/main --from draft.txt --out tmp         # your own cast, story and statements
+    tmp/main --seed 1 --answer                  # prints case 1-4-2's answer in one line
 
 | Option | Meaning |
 |-|-|
@@ -18,6 +19,7 @@ rules out each innocent suspect by a short contradiction, and then names those w
 | `--from FILE` | Makes the puzzle from your own draft, and can't have `--suspects` or `--liars` |
 | `--out FOLDER` | Where to save case-NUMBER-puzzle.svg and case-NUMBER-key.svg, if not in the current folder |
 | `--text` | Prints both pages as text, with a form feed between them, and saves nothing |
+| `--answer` | Prints just the answer, in one line, and saves nothing. It can't have `--text` or `--out` |
 
 It exits with 2 for a wrong option, and with 1 if it can't read the draft, save the pages or write
 its output. [test/seed-1.txt](test/seed-1.txt) is a whole puzzle with its key.
@@ -64,6 +66,18 @@ nothing.
 | 2 | Its words won't fit on the pages in type of 10 px, which `--text` doesn't mind. There's room for an ordinary story of about 500 characters, and ordinary names of 10 letters |
 | 3 | Nobody can be guilty, more than one could be, no liar can be named, or the key would need a second guess |
 | 3 | The search found no statements that work |
+
+## Last week's answer
+`--answer` is for a puzzle that's already been made, so give it the options that made that one. It
+needs `--seed` or `--from`, and a draft with a `?` needs both. Otherwise it exits with 2. Its other
+warnings and refusals are those of `--text`.
+
+    Case 1-4-2: Ben ate the cake. The two liars were Aiko and Caleb.
+    Case 32-3-1: Barry ate the cake. The liar was Amara.
+
+Like the key, it names only those who must be lying. If there are others, it says so:
+
+    Case 31-4-2: Chen ate the cake. The two liars included Abe, but the clues don’t settle who else lied.
 
 ## How far to trust it
 **Proved,** of the puzzle before it's put into words:

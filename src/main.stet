@@ -1,4 +1,4 @@
-// whodunit [--seed N] [[--suspects N] [--liars N] | --from FILE] [--out FOLDER | --text]
+// whodunit [--seed N] [[--suspects N] [--liars N] | --from FILE] [--out FOLDER | --text | --answer]
 import cli
 import io
 import system
@@ -6,7 +6,7 @@ import ./draft { parse_draft }
 import ./edition { Edition, Recipe, Seed, draft_edition, make_edition }
 import ./filling { NoFilling }
 import ./maker { Flaw, each_allows_innocence, flaws, nobody_repeats_another }
-import ./plain_text { plain_text }
+import ./plain_text { answer_line, plain_text }
 import ./puzzle { LiarCount, SuspectCount }
 import ./soundness { Unsound }
 import ./svg { Misfit }
@@ -22,12 +22,17 @@ data Options {
   from: cli.File?,          // a draft of your own to make the puzzle from
   out: cli.File?,           // where to save the pages, if not in the current folder
   text: Bool,               // print the puzzle and its key as text, and save nothing
+  answer: Bool,             // print the answer to --seed or --from in one line, and save nothing
 }
   where from is none or (suspects is none and liars is none),
     "a draft has its own rule, so --from can't have --suspects or --liars",
     (liars else usual_liars) < (suspects else usual_suspects),
     "--liars has to be less than --suspects",
-    not text or out is none, "--text saves nothing, so it can't have --out"
+    not text or out is none, "--text saves nothing, so it can't have --out",
+    not answer or seed is not none or from is not none,
+    "--answer is for a puzzle that's already been made, so it needs --seed or --from",
+    not answer or (not text and out is none),
+    "--answer prints just one line, so it can't have --text or --out"
 
 Options is cli.Cli { from as "--from FILE", out as "--out FOLDER" }
 
@@ -52,13 +57,25 @@ fn choose_edition(options: Options) -> Edition {
 
 type Refusal { exit_code: u8, message: Text }
 
-fn read_edition(path: Path, seed: Seed?) -> Edition {
+fn read_edition(path: Path, options: Options) -> Edition {
+  // --answer never fills a blank afresh, which would answer a puzzle that nobody has seen.
+  claim before draft_edition(given, seed) {
+    if options.answer and given.statements.has(none) { options.seed == seed }
+  }
+
   file = io.read(path)
   draft = parse_draft(file) catch mistake {
     fail Refusal { exit_code: 2, message: mistake.message() }
   }
 
-  draft_edition(draft, seed else Random.below(fresh_seeds)) catch e {
+  if options.answer and options.seed is none and draft.statements.has(none) {
+    fail Refusal {
+      exit_code: 2,
+      message: "the draft has a “?”, so --answer needs the --seed that filled it",
+    }
+  }
+
+  draft_edition(draft, options.seed else Random.below(fresh_seeds)) catch e {
     message = match e {
       Unsound(reason) => reason.message(draft.story)
       NoFilling(_) => "found no statements that work"
@@ -85,10 +102,12 @@ fn printed_name(page: Path) -> List<u8> {
 }
 
 fn deliver(edition: Edition, options: Options) {
-  // With --text nothing is saved. Without it, the text that has the answer is never made.
-  claim if options.text { io.save never called and io.make_folders never called }
+  // With --text or --answer nothing is saved. Their texts give the answer away, so each is only
+  // made if it's asked for.
+  claim if options.text or options.answer { io.save never called and io.make_folders never called }
   claim never uses files except [io.save, io.make_folders]
   claim if not options.text { plain_text never called }
+  claim if not options.answer { answer_line never called }
 
   // Words that won't fit on either page leave nothing behind, not even a folder.
   claim if fails Misfit(_) {
@@ -99,6 +118,7 @@ fn deliver(edition: Edition, options: Options) {
   claim never uses Console except [io.write_stdout]
 
   if options.text { return io.write_stdout(plain_text(edition)) }
+  if options.answer { return io.write_stdout(answer_line(edition)) }
 
   puzzle_svg = edition.puzzle_svg()
   key_svg = edition.key_svg()
@@ -158,7 +178,7 @@ fn main() -> u8 {
 
   edition = match options.from {
     none => choose_edition(options)
-    some(file) => read_edition(file.path(), options.seed) catch e {
+    some(file) => read_edition(file.path(), options) catch e {
       return match e {
         Refusal(refusal) => refuse(refusal.exit_code, refusal.message)
         io.Error(error) => io.report(1, "whodunit: {error}")

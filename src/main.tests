@@ -1,6 +1,6 @@
 // These tests run the real main on a simulated machine.
 import server/scenarios { CommandResult, power_loss, read_file, run_command, write_file }
-import ./reader { read_puzzle }
+import ./reader { answer_by_hand, read_puzzle }
 
 fn with_tool(scene: fn()) { scenarios.run(main, autostart: false, scene) }
 
@@ -44,6 +44,7 @@ test "a new puzzle never has two suspects say the same thing in a different orde
     from: none,
     out: none,
     text: false,
+    answer: false,
   }).case_number == "183-5-3"
 }
 
@@ -58,6 +59,7 @@ fn case_made_after(seed: Seed, suspects: SuspectCount, liars: LiarCount) -> Text
     from: none,
     out: none,
     text: false,
+    answer: false,
   }).case_number
 }
 
@@ -168,6 +170,10 @@ test "an impossible request is refused" with scenarios {
     ("--from draft.txt --liars 2", "--from can't have"),
     ("--from draft.txt --liars 5", "--from can't have"),
     ("--text --out week", "--text saves nothing"),
+    ("--answer", "--seed"),
+    ("--answer --suspects 5 --liars 3", "--seed"),
+    ("--seed 1 --answer --out week", "can't have --text or --out"),
+    ("--seed 1 --answer --text", "can't have --text or --out"),
   )
 
   with_tool(() => {
@@ -348,7 +354,7 @@ test "an unsound draft gives only the first error that applies" with scenarios {
     ),
   )
 
-  arguments = each("--text --seed 1", "--out week")
+  arguments = each("--text --seed 1", "--answer --seed 1", "--out week")
   with_tool(() => {
     expect run_draft(draft_of_three(lineup), arguments)
       == CommandResult { exit_code: 3, stderr: "whodunit: {error}\n" }
@@ -372,6 +378,7 @@ test "a story that won't fit is refused, except as text" with scenarios {
     expect run_draft(draft, "--out week")
       == CommandResult { exit_code: 2, stderr: "whodunit: the story won’t fit on the page\n" }
     expect run_draft(draft, "--text").exit_code == 0
+    expect run_draft(draft, "--answer --seed 1").exit_code == 0
   })
 }
 
@@ -379,5 +386,88 @@ test "says so if it can't read the draft" with scenarios {
   with_tool(() => {
     result = run_command("--from lost.txt")
     expect result.exit_code == 1 and result.stdout == "" and result.stderr.contains("lost.txt")
+  })
+}
+
+test "--answer prints a seed's answer in one line, with its warnings" with scenarios {
+  with_tool(() => {
+    expect run_command("--seed 1 --answer") == CommandResult {
+      stdout: "Case 1-4-2: Ben ate the cake. The two liars were Aiko and Caleb.\n",
+    }
+
+    expect run_command("--seed 32 --suspects 3 --liars 1 --answer") == CommandResult {
+      stdout: "Case 32-3-1: Barry ate the cake. The liar was Amara.\n",
+      stderr: warning_line("32-3-1", "Barry confesses"),
+    }
+
+    result = run_command("--seed 7 --suspects 6 --liars 5 --answer")
+    expect result.exit_code == 0
+    expect result.stdout
+      == "Case 7-6-5: Emi ate the cake. The five liars were Arjun, Bruno, Chidi, Doug and Emi.\n"
+  })
+}
+
+test "--answer needs no seed for a finished draft, and lists the liars in its order"
+    with scenarios {
+  draft = """
+    The cake was gone by noon.
+    Exactly one suspect ate the cake. Exactly three of the five are lying.
+    Zoë: Either Al ate the cake or José is lying, or both.
+    Tom: Priya didn’t eat the cake.
+    Priya: Either I ate the cake or Zoë ate it, or both.
+    José: Al ate the cake.
+    Al: Either Zoë is lying or Priya is lying, but not both.
+    """
+
+  with_tool(() => {
+    expect run_draft(draft, "--answer") == CommandResult {
+      stdout: "Case own-0c4d9aa2: Priya ate the cake. The three liars were Tom, José and Al.\n",
+    }
+
+    expect run_draft("?\n{draft}", "--answer").exit_code == 0
+  })
+}
+
+test "--answer warns of a draft's statement that can never be true" with scenarios {
+  with_tool(() => {
+    expect run_draft(draft_of_three(never_true_lineup), "--answer") == CommandResult {
+      stdout: "Case own-49dfd779: Zoë ate the cake. The liar was Priya.\n",
+      stderr: "whodunit: warning: in case own-49dfd779, Priya’s statement can never be true\n",
+    }
+  })
+}
+
+const draft_with_a_blank = """
+  The cake was meant for Tom's last day.
+  Exactly one suspect ate the cake. Exactly one of the three is lying.
+  Priya (she): If Tom is lying, then Zoë ate the cake.
+  Tom (he): I didn't eat it.
+  Zoë: ?
+  """
+
+test "--answer won't fill a blank without a seed" with scenarios {
+  with_tool(() => {
+    result = run_draft(draft_with_a_blank, "--answer")
+    expect result.exit_code == 2 and result.stdout == "" and result.stderr.contains("--seed")
+  })
+}
+
+test "--answer fills the blanks as --text did with that seed" with scenarios {
+  draft = each(draft_with_a_blank, draft_of_three("Priya: ?\nTom: ?\nZoë: ?"))
+  with_tool(
+    () => for seed in 0..20 {
+      text = run_draft(draft, "--text --seed {seed}").stdout
+      expect run_draft(draft, "--answer --seed {seed}")
+        == CommandResult { stdout: answer_by_hand(text) }
+    }
+  )
+}
+
+test "--answer refuses a broken or missing draft as --text does" with scenarios {
+  draft = draft_of_three("Priya: Tom did it.\nTom: ?\nZoë: ?")
+  with_tool(() => {
+    result = run_draft(draft, "--answer")
+    expect result.exit_code == 2 and result == run_draft(draft, "--text")
+    expect run_command("--from lost.txt --answer") == run_command("--from lost.txt --text")
   })
 }

@@ -85,6 +85,12 @@ check_refusal(novel, 2, "won’t fit")
 text = run(novel, "--text").stdout
 assert text.count(ORDINARY_STORY) == 5000 and run(text, "--text").stdout == text
 
+files = sorted(os.listdir())
+answer = whos_who.only(run(text, "--answer").stdout.splitlines())
+case_number, culprit = text.splitlines()[0].split()[-1], text.splitlines()[-1].split()[0]
+assert answer.startswith(f"Case {case_number}: {culprit} ate the cake. The three liars "), answer
+assert sorted(os.listdir()) == files, "--answer saved something"
+
 
 # This goes by the processor's time, which other scripts that are running don't add to.
 def seconds_used():

@@ -45,6 +45,8 @@ for run in into_closed_pipe with_no_output onto_full_disk; do
   mv err only_error
   expect_exit 1 $run "$PROGRAM" --seed 47 --liars 1 --text
   cmp err only_error
+  expect_exit 1 $run "$PROGRAM" --seed 47 --liars 1 --answer
+  cmp err only_error
 
   expect_exit 1 $run "$PROGRAM" --seed 1 --out $run
   expect_text err 'standard output'
