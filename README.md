@@ -97,7 +97,10 @@ These take the meaning of a statement as given, and don't say that a puzzle is e
   sentence and the liars' names in the text and on the page is only tested.
 - A seed gives the same names, story and faces whatever the count of liars, which changes the
   puzzle. Putting them on the page is only tested.
-- `--text` saves nothing.
+- `--text` and `--answer` save nothing.
+- The one-line answer opens with the puzzle's case number and the only suspect who can be guilty. If
+  some liars are unsettled, it says so. It's one line, so long as no name or case number has a line
+  break. That they have none, its count and names of liars, and printing it are only tested.
 - Without `--seed` or `--from`, nobody confesses or says what can never be true, and no two
   statements mean the same, in any words. That's checked on every such run, by a check that's proved
   to drop just those puzzles.
@@ -112,6 +115,7 @@ These take the meaning of a statement as given, and don't say that a puzzle is e
   a confession, a repeat or never true. Those are checked on every run.
 - The check of its statements finds that nobody can be guilty, that more than one could be, or that
   no liar can be named, just when that's the first that applies. Reporting it is only tested.
+- `--answer` fills a `?` only from the seed that's given.
 - Words that are found not to fit leave no file or folder behind.
 
 **Checked on every run,** which stops before it prints a key that fails: each step follows from one
@@ -128,7 +132,7 @@ code that draws the puzzle's page never calls the functions that say whether a s
 - The truth tables of "and", "or" and "if", in full.
 - That the English matches the logic, and that no other statement has the word "or". A model of a
   reader solves puzzles of every size from their printed words alone. It checks the key's headings,
-  each step's premises, reason and findings, and the whole answer.
+  each step's premises, reason and findings, and the whole answer, in full and in one line.
 - That no argument that uses one clue at a time is shorter than the key's, against a slow model.
 - That a kill, a power cut or a failing disk never leaves a puzzle without its key, and that `--out`
   reaches a folder however it's named.

@@ -20,6 +20,12 @@ pub fn answer_line(edition: Edition) -> Text {
     }
   }
 
+  // It's one line, unless a name or the case number has a line break in it.
+  claim if not edition.case_number.has('\n')
+      and every person in edition.story.people { not person.name.has('\n') } {
+    result.ends_with("\n") and not result.bytes[..result.size - 1].has('\n')
+  }
+
   culprit = culprit_sentence(edition.key, edition.story)
   liars = liars_sentence(edition.key, edition.story)
   "Case {edition.case_number}: {culprit} {liars}\n"

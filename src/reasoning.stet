@@ -92,13 +92,16 @@ pub fn culprit_sentence(key: Key, story: Story) -> Text {
 
 // Gives the rule's count of liars, but names only those who must be lying.
 pub fn liars_sentence(key: Key, story: Story) -> Text {
-  liars = key.solution.suspects_found(:lying)
-  who = names(story, liars)
-  count = key.puzzle().liar_count
-  if count == 1 { return "The liar was {who}." }
-  if liars.size == count { return "The {number_word(count)} liars were {who}." }
+  // It never passes off some of the liars as all of them.
+  claim finds_every_liar(key) or result.ends_with("the clues don’t settle who else lied.")
 
-  "The {number_word(count)} liars included {who}, but the clues don’t settle who else lied."
+  who = names(story, key.solution.suspects_found(:lying))
+  count = key.puzzle().liar_count
+  if not key.solution.suspects_found(:unsettled).is_empty() {
+    return "The {number_word(count)} liars included {who}, but the clues don’t settle who else lied."
+  }
+
+  if count == 1 { "The liar was {who}." } else { "The {number_word(count)} liars were {who}." }
 }
 
 // Under a false supposition a suspect only "would be" lying, so that nobody is wrongly accused.
