@@ -67,6 +67,10 @@ nothing.
 | 3 | Nobody can be guilty, more than one could be, no liar can be named, or the key would need a second guess |
 | 3 | The search found no statements that work |
 
+The program may read just the draft and the places where it saves. So a draft can't be named through
+a link that's in `--out`'s folder and leads out of it. That's refused with "access is denied" and
+exit code 1. Use the draft's real name.
+
 ## Last week's answer
 `--answer` is for a puzzle that's already been made, so give it the options that made that one. It
 needs `--seed` or `--from`, and a draft with a `?` needs both. Otherwise it exits with 2. Its other
