@@ -63,7 +63,7 @@ nothing.
 | Exit code | The draft is refused because |
 |-|-|
 | 2 | It breaks a rule above. The error says what's wrong, and on which line |
-| 2 | Its words won't fit on the pages in type of 10 px, which `--text` doesn't mind. There's room for an ordinary story of about 500 characters, and ordinary names of 10 letters |
+| 2 | Its words won't fit on the pages in type of 10 px, which `--text` and `--answer` don't mind. There's room for an ordinary story of about 500 characters, and ordinary names of 10 letters |
 | 3 | Nobody can be guilty, more than one could be, no liar can be named, or the key would need a second guess |
 | 3 | The search found no statements that work |
 
@@ -108,9 +108,9 @@ These take the meaning of a statement as given, and don't say that a puzzle is e
 - Without `--seed` or `--from`, nobody confesses or says what can never be true, and no two
   statements mean the same, in any words. That's checked on every such run, by a check that's proved
   to drop just those puzzles.
-- A run warns just when it has saved or printed a puzzle with one of those flaws, and the list of
-  flaws has just the suspects and pairs at fault. That each gets one line, with the right words and
-  in the right order, is only tested.
+- A run warns just when it has saved, printed or answered a puzzle with one of those flaws, and the
+  list of flaws has just the suspects and pairs at fault. That each gets one line, with the right
+  words and in the right order, is only tested.
 
 **Proved of a draft,** once it's been read. Reading its words and printing them are only tested.
 - Its puzzle has the draft's story, cast and rule, and each written statement with its speaker.
