@@ -96,31 +96,34 @@ These take the meaning of a statement as given, and don't say that a puzzle is e
 
 **Also proved:**
 - Both kinds of "or" statement end with "or both" or "but not both", as fits.
-- A key's closing says "Now the liars can be named" just when everyone who could be lying is found
-  to be, and "Now some of the liars can be named" just when someone is unsettled. Putting that
-  sentence and the liars' names in the text and on the page is only tested.
-- A seed gives the same names, story and faces whatever the count of liars, which changes the
-  puzzle. Putting them on the page is only tested.
+- A key says "Now the liars can be named" just when every liar has been found, and "Now some of the
+  liars can be named" just when someone's honesty is unsettled.
+- The same seed and number of suspects give the same names, story and faces, however many lie.
 - `--text` and `--answer` save nothing.
-- The one-line answer opens with the puzzle's case number and the only suspect who can be guilty. If
-  some liars are unsettled, it says so. It's one line, so long as no name or case number has a line
-  break. That they have none, its count and names of liars, and printing it are only tested.
-- Without `--seed` or `--from`, nobody confesses or says what can never be true, and no two
-  statements mean the same, in any words. That's checked on every such run, by a check that's proved
-  to drop just those puzzles.
-- A run warns just when it has saved, printed or answered a puzzle with one of those flaws, and the
-  list of flaws has just the suspects and pairs at fault. That each gets one line, with the right
-  words and in the right order, is only tested.
+- The one-line answer opens with the puzzle's case number and the only suspect who can be guilty.
+  What it goes on to say of the liars, even that some are unsettled, is only tested.
+- That answer is one line if no name or case number has a line break. That none has is only tested.
+- Without `--seed` or `--from`, a puzzle has no flaw: nobody confesses or says what can never be
+  true, and no two statements mean the same. That's checked on every such run, and the check is
+  proved to find just those flaws. It ignores the count of liars, so "Amara is lying, and Cora is
+  lying" passes even when only one lies.
+- A run warns just when it has saved, printed or answered a puzzle with a flaw. That each flaw gets
+  one line, with the right words and in the right order, is only tested.
 
-**Proved of a draft,** once it's been read. Reading its words and printing them are only tested.
+**Proved of a draft,** once it's been read:
 - Its puzzle has the draft's story, cast and rule, and each written statement with its speaker.
   Exactly one suspect can be guilty in it.
 - No written statement speaks of its speaker's honesty or of one suspect twice, and no filled one is
   a confession, a repeat or never true. Those are checked on every run.
 - The check of its statements finds that nobody can be guilty, that more than one could be, or that
-  no liar can be named, just when that's the first that applies. Reporting it is only tested.
+  no liar can be named, just when that's the first that applies. The other refusals, such as "the
+  key would need a second guess", aren't proved to be right.
 - `--answer` fills a `?` only from the seed that's given.
 - Words that are found not to fit leave no file or folder behind.
+
+The proofs don't cover reading a draft, or getting the proved words and faces into the output and
+onto the pages. Nor do they say that `--answer` and the full key are about the same puzzle when
+they're given the same options. Those are only tested.
 
 **Checked on every run,** which stops before it prints a key that fails: each step follows from one
 clue and from what's already known, each innocent suspect has an argument that ends in a
