@@ -56,3 +56,65 @@ Each input is README.md's draft, with its story replaced, run with `--from FILE 
   full or closed output, wrong options, and 20 runs that save the same case at once.
 - A search for the longest key with six names of ten letters, which still fitted, and the text of
   786 pages measured in Chromium. Text overlapped only for a name with 20 accents on one letter.
+
+## 2027-01-08, at 1f8597f
+A second review of the same code, which looked where the first didn't. It found two more small bugs.
+In both, a draft is rightly refused with exit code 2, but the error blames something that's correct.
+It saw no wrong answer, lost data or panic.
+
+### Bugs, worst first
+1. **A missing quotation mark is reported as some other mistake.** Save `--seed 1 --text` to a file,
+   delete the last character of line 7, as is easily done in editing it, and run `--from FILE --text`.
+
+       Aiko: “Either Ben didn’t eat the cake or Delia is lying, but not both.
+
+   The error should name the quotation mark. NOTES.md says that a statement has both or neither, and
+   README.md that the error "says what's wrong". The program asks for what the line already has:
+
+       whodunit: line 7: an “or” has to be written “Either A or B, or both.” or “Either A or B, but not both.”
+
+   The same slip on line 10 gives `““Caleb” isn’t one of the suspects`, and on line 8 it gives the
+   list of forms. None mentions quotation marks.
+
+2. **A line of the story is blamed for a bad or missing rule.** Run this with `--seed 1 --text`:
+
+       Nobody knows exactly who is lying.
+       One suspect ate the cake. One of the three is lying.
+       Priya (she): If Tom is lying, then Zoë ate the cake.
+       Tom (he): I didn't eat it.
+       Zoë: ?
+
+   The error should name line 2, or say "the rule is missing", as it does if "exactly" is taken out
+   of the story. README.md says that it tells "on which line". The program says "line 1: the rule
+   needs three to six suspects and fewer liars, …", and says the same if line 2 is deleted. Line 1
+   is a good story, and is accepted once the rule is right.
+
+### For the owner to decide
+- **`--answer` with a forgotten `--liars` looks right, and usually isn't.** Case 1-4-1's culprit is
+  Delia, but `--seed 1 --answer` says that Ben ate the cake. The names are the same, so only the case
+  number and the count of liars show the slip. The culprit differs for 145 of seeds 1 to 200. The
+  printed case number can't be given instead: `--seed 1-4-2` is a wrong option.
+- **A file of several weeks is answered for the oldest, with no warning.** After `--seed 1 --text >> F`
+  and `--seed 2 --text >> F`, `--from F --answer` names Ben, though last week's culprit is Abe. That
+  follows from ignoring all that comes after the closing question, which README.md doesn't mention.
+- **A story wraps only at ordinary spaces.** One of 48 Japanese characters "won’t fit on the page",
+  and nor will three short English sentences that were pasted with no-break spaces.
+- **The pages don't ask a browser for A4 paper.** Printed from Chromium with its default, US Letter,
+  each takes two sheets.
+
+### What was tried
+- About 25,900 drafts made by blanking statements of a sound puzzle, so that a filling was known.
+  Three weren't filled, and in each the known statement is true whatever happened, which NOTES.md
+  rules out. With 3,200 other random drafts, 660 searches gave up, and none took over 0.5 s.
+- Seeds 1 to 2,000 at every size, for ways to guess the culprit without reasoning. A place in the
+  lineup is no real help. Picking whoever is most often accused, or cleared, gains at most 13 points
+  on chance: 33% against 20% with five suspects and three liars. Seeds 1 to 52 never repeat a
+  lineup's statements, and no seed was slow.
+- Every character up to U+1FFFF in a story, through `--text`, reading it back, and the page's XML.
+  Each was kept, or refused as a control character, but a tab or a lone CR is a space on the page.
+- About 40 slips in typing a statement or the rule, other ways to write a seed, repeated and empty
+  options, file names with wildcards and the like, a folder in a page's place, and a current folder
+  that's been deleted.
+- A climb through 1.5 million drafts towards the longest key, with six wide names of ten letters.
+  None was refused for its size. Six pages were looked at in Chromium, with a crowded key, a story of
+  500 characters, emoji, Hebrew words and Vietnamese names.
