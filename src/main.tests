@@ -445,10 +445,14 @@ const draft_with_a_blank = """
   Zoë: ?
   """
 
-test "--answer won't fill a blank without a seed" with scenarios {
+test "--answer won't fill a blank without a seed, and says what to do if that's lost"
+    with scenarios {
   with_tool(() => {
-    result = run_draft(draft_with_a_blank, "--answer")
-    expect result.exit_code == 2 and result.stdout == "" and result.stderr.contains("--seed")
+    expect run_draft(draft_with_a_blank, "--answer") == CommandResult {
+      exit_code: 2,
+      stderr: "whodunit: the draft has a “?”, so --answer needs the --seed that filled it, "
+        + "or type the printed statement over each “?”\n",
+    }
   })
 }
 
@@ -469,5 +473,15 @@ test "--answer refuses a broken or missing draft as --text does" with scenarios 
     result = run_draft(draft, "--answer")
     expect result.exit_code == 2 and result == run_draft(draft, "--text")
     expect run_command("--from lost.txt --answer") == run_command("--from lost.txt --text")
+  })
+}
+
+test "a draft that's filled without a seed says how to make it again" with scenarios {
+  with_tool(() => {
+    Random.below.answer_next(1)
+    expect run_draft(draft_with_a_blank, "--out week") == CommandResult {
+      stdout: "week/case-own-bb913694-puzzle.svg\nweek/case-own-bb913694-key.svg\n",
+      stderr: "whodunit: to make case own-bb913694 again, give --seed 1\n",
+    }
   })
 }
