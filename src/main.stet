@@ -169,6 +169,17 @@ fn main() -> u8 {
     }
   }
 
+  // Whoever gets a filled puzzle knows the seed that filled it: they gave it, or they're told it.
+  claim after cli.read<Options> returned given {
+    after draft_edition(draft, seed) returned filled {
+      if result == 0 and draft.statements.has(none) and given.seed != seed {
+        io.print_error(
+          "whodunit: to make case {filled.case_number} again, give --seed {seed}"
+        ) called
+      }
+    }
+  }
+
   options = cli.read<Options>("whodunit", prints_help: false) catch stop {
     if stop.reason != :help { return cli.report(stop) }
     help = stop.help.map(line => "{line}\n").join("")

@@ -485,3 +485,49 @@ test "a draft that's filled without a seed says how to make it again" with scena
     }
   })
 }
+
+// Returns case 1-4-2's text, with a "?" for the statement of each speaker whose bit is set.
+fn seed_1_with_blanks(speakers: Int) -> Text {
+  var lines = seed_1.utf8_lossy().lines().map(line => "{line}")
+  for speaker in 0..4 {
+    edit line = lines[6 + speaker]
+    if ((speakers >> speaker) & 1) == 1 { line = "{line.cut(':').0}: ?" }
+  }
+
+  lines.join("\n")
+}
+
+fn seed_shown_by(run: CommandResult) -> Str {
+  expect run.exit_code == 0 and run.stderr.contains(" again, give --seed ")
+  run.stderr.words().last() else panic("it isn't blank")
+}
+
+type SomeOfFour = Int where 1 <= it < 1 << 4
+
+test "the seed that's shown makes the same text, and answers it" (blanks: SomeOfFour)
+    with scenarios {
+  draft = seed_1_with_blanks(blanks)
+  with_tool(() => {
+    first = run_draft(draft, "--text")
+    seed = seed_shown_by(first)
+    answer = CommandResult { stdout: answer_by_hand(first.stdout) }
+    expect run_draft(draft, "--text --seed {seed}") == CommandResult { stdout: first.stdout }
+    expect run_draft(draft, "--answer --seed {seed}") == answer
+
+    // If the seed is lost, the printed statements will do.
+    expect run_draft(first.stdout, "--answer") == answer
+  })
+}
+
+test "the seed that's shown makes the same pages" (blanks: SomeOfFour) with scenarios {
+  draft = seed_1_with_blanks(blanks)
+  with_tool(() => {
+    first = run_draft(draft, "--out first")
+    again = run_draft(draft, "--out again --seed {seed_shown_by(first)}")
+    expect again == CommandResult { stdout: first.stdout.replace("first/", "again/") }
+    for name in first.stdout.lines() {
+      page = read_file(name) else panic("it wasn't saved")
+      expect read_file(name.replace("first/", "again/")) == page
+    }
+  })
+}
