@@ -26,6 +26,8 @@
     options.
 14. `--answer` saves nothing.
 15. The program may read nothing but its draft and the places where it saves.
+16. The seed that a run shows makes the same case number, text and pages from the same draft, and
+    `--answer` answers that puzzle.
 
 ## Other rules
 - The puzzle and its key are two files, each an A4 page.

@@ -55,6 +55,12 @@ a draft too, so you can start from a case and edit it.
   gives up within five seconds: after 100,000 tries, or after looking for 2,000 keys, which takes
   about half a second. It never gives up if all the statements are `?`.
 
+A run that fills a `?` without `--seed` ends with a line like this on standard error, after any
+warnings. Keep that seed, since `--answer` will need it. The exit code is 0, even if the line can't
+be written.
+
+    whodunit: to make case own-bb913694 again, give --seed 1
+
 The case number is `own-` and a checksum of the puzzle's words, so an edited puzzle gets new files.
 Your own confessions and repeats are printed, with a warning. So is a statement such as "Tom ate the
 cake, and Zoë ate it", whose warning is "Priya’s statement can never be true". A refused draft saves
@@ -73,8 +79,9 @@ exit code 1. Use the draft's real name.
 
 ## Last week's answer
 `--answer` is for a puzzle that's already been made, so give it the options that made that one. It
-needs `--seed` or `--from`, and a draft with a `?` needs both. Otherwise it exits with 2. Its other
-warnings and refusals are those of `--text`.
+needs `--seed` or `--from`, and a draft with a `?` needs both. Otherwise it exits with 2. If the
+seed is lost, type the printed statement over each `?`. Its other warnings and refusals are those of
+`--text`.
 
     Case 1-4-2: Ben ate the cake. The two liars were Aiko and Caleb.
     Case 32-3-1: Barry ate the cake. The liar was Amara.
@@ -118,6 +125,8 @@ These take the meaning of a statement as given, and don't say that a puzzle is e
 - The check of its statements finds that nobody can be guilty, that more than one could be, or that
   no liar can be named, just when that's the first that applies. The other refusals, such as "the
   key would need a second guess", aren't proved to be right.
+- A run shows a seed just when it has filled a `?` without `--seed` and succeeded. It's the seed
+  that filled that puzzle, and no warning follows it.
 - `--answer` fills a `?` only from the seed that's given.
 - Words that are found not to fit leave no file or folder behind.
 
@@ -144,7 +153,7 @@ code that draws the puzzle's page never calls the functions that say whether a s
 - That a kill, a power cut or a failing disk never leaves a puzzle without its key, and that `--out`
   reaches a folder however it's named.
 - That the names that are printed lead to the pages, whatever bytes the folder's name has.
-- The exit codes, also when the output or a warning can't be written.
+- The exit codes, also when the output, a warning or a seed can't be written.
 - That the search finds a puzzle at every size, and that puzzles keep the other rules in NOTES.md.
 - That a case number goes on making the same text, faces and pages. src/edition.tests pins 22 seeds
   at each of the 14 sizes.
@@ -156,6 +165,7 @@ code that draws the puzzle's page never calls the functions that say whether a s
 - That every statement that a draft may have reads back as it was printed, and that `--text` output
   reads back as itself. The model of a reader agrees with the key or the error of 1,600 random
   drafts, though it takes "a second guess" on trust.
+- That the seed that's shown makes the same text and pages again, and that `--answer` answers them.
 - That a draft of all `?` keeps the rules of a new puzzle, and that the search gives up in time.
 - That a cast keeps its faces, and that a draft's pages pass the same checks as a seed's.
 - That words and pictures stay inside the margins and clear of each other, in type of 10 px or more.

@@ -57,7 +57,8 @@ fn choose_edition(options: Options) -> Edition {
 
 type Refusal { exit_code: u8, message: Text }
 
-fn read_edition(path: Path, options: Options) -> Edition {
+// Also returns the seed that filled the blanks, if that was drawn afresh.
+fn read_edition(path: Path, options: Options) -> (Edition, Seed?) {
   // --answer never fills a blank afresh, which would answer a puzzle that nobody has seen.
   claim before draft_edition(given, seed) {
     if options.answer and given.statements.has(none) { options.seed == seed }
@@ -68,14 +69,17 @@ fn read_edition(path: Path, options: Options) -> Edition {
     fail Refusal { exit_code: 2, message: mistake.message() }
   }
 
-  if options.answer and options.seed is none and draft.statements.has(none) {
+  fills_afresh = options.seed is none and draft.statements.has(none)
+  if options.answer and fills_afresh {
     fail Refusal {
       exit_code: 2,
-      message: "the draft has a “?”, so --answer needs the --seed that filled it",
+      message: "the draft has a “?”, so --answer needs the --seed that filled it, "
+        + "or type the printed statement over each “?”",
     }
   }
 
-  draft_edition(draft, options.seed else Random.below(fresh_seeds)) catch e {
+  seed = options.seed else Random.below(fresh_seeds)
+  edition = draft_edition(draft, seed) catch e {
     message = match e {
       Unsound(reason) => reason.message(draft.story)
       NoFilling(_) => "found no statements that work"
@@ -83,6 +87,8 @@ fn read_edition(path: Path, options: Options) -> Edition {
 
     fail Refusal { exit_code: 3, message }
   }
+
+  (edition, if fills_afresh { seed } else { none })
 }
 
 // A file's name has the case number in it, so one week's puzzle never replaces another's.
@@ -143,6 +149,22 @@ fn warning(edition: Edition, flaw: Flaw, options: Options) -> Text {
   "whodunit: warning: in case {edition.case_number}, {what}{advice}"
 }
 
+fn warn_of_flaws(edition: Edition, options: Options) {
+  // It warns just when someone confesses, says what can never be true or repeats another.
+  claim if each_allows_innocence(edition.key.puzzle())
+      and nobody_repeats_another(edition.key.puzzle()) {
+    io.print_error never called
+  } else {
+    io.print_error called
+  }
+
+  for flaw in flaws(edition.key.puzzle()) { io.print_error(warning(edition, flaw, options)) }
+}
+
+fn show_seed(edition: Edition, seed: Seed) {
+  io.print_error("whodunit: to make case {edition.case_number} again, give --seed {seed}")
+}
+
 fn refuse(code: u8, message: Str) -> u8 {
   io.report(code, "whodunit: {system.unquoted_line(message)}")
 }
@@ -157,17 +179,10 @@ fn main() -> u8 {
   claim before cli.read<Options>(prints_help: prints) { not prints }
   claim before cli.report(stop) { stop.reason != :help }
 
-  // It warns just when a puzzle has been delivered in which someone confesses, says what can never
-  // be true or repeats another.
-  claim before io.print_error(_) { deliver returned _ }
-  claim after deliver(delivered, _) returned _ {
-    if each_allows_innocence(delivered.key.puzzle())
-        and nobody_repeats_another(delivered.key.puzzle()) {
-      io.print_error never called
-    } else {
-      io.print_error called
-    }
-  }
+  // A puzzle's flaws are warned of just when it has been delivered.
+  claim never uses io.print_error except [warn_of_flaws, show_seed]
+  claim before warn_of_flaws(warned_of, _) { deliver(warned_of) returned _ }
+  claim after deliver(delivered, _) returned _ { warn_of_flaws(delivered) called }
 
   // Whoever gets a filled puzzle knows the seed that filled it: they gave it, or they're told it.
   claim after cli.read<Options> returned given {
@@ -180,6 +195,17 @@ fn main() -> u8 {
     }
   }
 
+  // No other run shows a seed. It's the seed of the puzzle that was delivered, and it comes last.
+  claim before show_seed(shown, seed) {
+    deliver(shown) returned _
+      and (any cli.read<Options> returned given { given.seed is none })
+      and any draft_edition(draft, used) returned filled {
+        draft.statements.has(none) and used == seed and filled == shown
+      }
+  }
+
+  claim after show_seed(_, _) returned _ { result == 0 and io.print_error never called }
+
   options = cli.read<Options>("whodunit", prints_help: false) catch stop {
     if stop.reason != :help { return cli.report(stop) }
     help = stop.help.map(line => "{line}\n").join("")
@@ -187,8 +213,8 @@ fn main() -> u8 {
     return 0
   }
 
-  edition = match options.from {
-    none => choose_edition(options)
+  (edition, fresh_seed) = match options.from {
+    none => (choose_edition(options), none)
     some(file) => read_edition(file.path(), options) catch e {
       return match e {
         Refusal(refusal) => refuse(refusal.exit_code, refusal.message)
@@ -204,7 +230,8 @@ fn main() -> u8 {
     }
   }
 
-  for flaw in flaws(edition.key.puzzle()) { io.print_error(warning(edition, flaw, options)) }
+  warn_of_flaws(edition, options)
+  if fresh_seed is some(seed) { show_seed(edition, seed) }
 
   0
 }

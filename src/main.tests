@@ -531,3 +531,15 @@ test "the seed that's shown makes the same pages" (blanks: SomeOfFour) with scen
     }
   })
 }
+
+test "the seed is shown after any warnings" with scenarios {
+  with_tool(() => {
+    Random.below.answer_next(7)
+    result = run_draft(draft_of_three("Priya: I ate the cake.\nTom: ?\nZoë: ?"), "--text")
+    case_number = result.stdout.lines()[0].words().last() else panic("the title isn't blank")
+    expect result.exit_code == 0
+    expect result.stderr
+      == "whodunit: warning: in case {case_number}, Priya confesses\n"
+        + "whodunit: to make case {case_number} again, give --seed 7\n"
+  })
+}

@@ -27,6 +27,8 @@ expect_text err 'has to be less than'
 expect_exit 0 "$PROGRAM" --help
 expect_text out usage
 
+"$PROGRAM" --seed 1 --text | sed 's/^Delia: .*/Delia: ?/' > unfinished
+
 # Nobody reads what's written to descriptor 4.
 mkfifo pipe
 exec 3<> pipe 4> pipe 3<&-
@@ -48,6 +50,10 @@ for run in into_closed_pipe with_no_output onto_full_disk; do
   expect_exit 1 $run "$PROGRAM" --seed 47 --liars 1 --answer
   cmp err only_error
 
+  # Nor is a seed shown for a puzzle that wasn't printed.
+  expect_exit 1 $run "$PROGRAM" --from unfinished --text
+  cmp err only_error
+
   expect_exit 1 $run "$PROGRAM" --seed 1 --out $run
   expect_text err 'standard output'
   expect_text $run/case-1-4-2-puzzle.svg 'Exactly two of the four are lying.'
@@ -58,13 +64,15 @@ errors_into_closed_pipe() { "$@" 2>&4; }
 with_no_error_stream() { "$@" 2>&-; }
 errors_onto_full_disk() { "$@" 2> /dev/full; }
 
-# A warning that can't be written changes nothing else.
+# A warning or a seed that can't be written changes nothing else.
 expect_exit 0 "$PROGRAM" --seed 47 --liars 1 --text
 expect_text err 'Astrid and Diego say the same thing'
 mv out flawed
 for run in errors_into_closed_pipe with_no_error_stream errors_onto_full_disk; do
   expect_exit 0 $run "$PROGRAM" --seed 47 --liars 1 --text
   cmp out flawed
+  expect_exit 0 $run "$PROGRAM" --from unfinished --text
+  expect_text out 'The key to case own-'
 done
 
 mkdir home elsewhere
