@@ -543,3 +543,27 @@ test "the seed is shown after any warnings" with scenarios {
         + "whodunit: to make case {case_number} again, give --seed 7\n"
   })
 }
+
+const finished_lineup = """
+  Exactly one suspect ate the cake. Exactly one of the three is lying.
+  Priya: Tom ate the cake.
+  Tom: I didn't eat the cake.
+  Zoë: Priya didn't eat the cake, and Tom didn't eat it.
+  """
+
+const own_b6db7f5c: [u8] = embed "../test/case-own-b6db7f5c.txt"
+
+test "a first line is a title only if “Case” is followed by a case number" with scenarios {
+  rest = "Or so we thought.\n{finished_lineup}\n"
+  with_tool(() => {
+    expect run_draft("Which Suspect Is Lying? Case closed.\n{rest}", "--text") == CommandResult {
+      stdout: own_b6db7f5c.utf8_lossy(),
+      stderr: "whodunit: warning: in case own-b6db7f5c, Zoë confesses\n",
+    }
+
+    expect run_draft("Which Suspect Is Lying? Case 12\n{rest}", "--answer") == CommandResult {
+      stdout: "Case own-e01278fd: Zoë ate the cake. The liar was Priya.\n",
+      stderr: "whodunit: warning: in case own-e01278fd, Zoë confesses\n",
+    }
+  })
+}
