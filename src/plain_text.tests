@@ -192,6 +192,39 @@ test "any story that's accepted reads back" (choices: List<u8>, words: Text) {
   expect printed(text, 1) == text
 }
 
+// A line is a title just if both its start and its end suit one.
+table LineStart | words: Str                            | suits_title: Bool {
+  digit         | "Which Suspect Is Lying? Case 0"      | true
+  own           | "Which Suspect Is Lying? Case own-"   | true
+  word          | "Which Suspect Is Lying? Case closed" | false
+  owner         | "Which Suspect Is Lying? Case owner"  | false
+  capital       | "Which Suspect Is Lying? Case Own-"   | false
+  sign          | "Which Suspect Is Lying? Case #9"     | false
+  no_case       | "Which Suspect Is Lying? 9"           | false
+  no_title      | "Case 9"                              | false
+  half_a_rule   | "Exactly one suspect ate the cake."   | false
+  speech        | "Tom: I ate it."                      | false
+}
+
+table LineEnd     | words: Str    | suits_title: Bool {
+  bare            | ""            | true
+  numbers         | "-4-2"        | true
+  letters         | "b6db."       | true
+  space           | " again"      | false
+  tab             | "\tagain"     | false
+  no_break_space  | "\u{a0}again" | false
+  carriage_return | "\ragain"     | false
+}
+
+test "every line before the rule is in the printed story, but for blank lines and a title" (
+  later: List<(LineStart, LineEnd)>,
+) {
+  (start, end) = (each(LineStart.all), each(LineEnd.all))
+  lines = [start.words + end.words] + later.map(line => line.0.words + line.1.words) + ["Gone."]
+  story = if start.suits_title and end.suits_title { lines[1..] } else { lines[..] }
+  expect printed("\n{lines.join("\n \n")}\n{three_blanks}").lines()[2] == story.join(" ")
+}
+
 // Has any statements that a draft may have, including those that the maker would never write.
 fn random_draft(edit rng: Rng, size: Int) -> Text {
   names = rng.sample(["Zoë", "If", "Either", "Alexandria", "Al", "NAME"], size)
