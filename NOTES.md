@@ -28,6 +28,7 @@
 15. The program may read nothing but its draft and the places where it saves.
 16. The seed that a run shows makes the same case number, text and pages from the same draft, and
     `--answer` answers that puzzle.
+17. Every line before the rule, but for blank lines and a title, is in the printed story.
 
 ## Other rules
 - The puzzle and its key are two files, each an A4 page.
@@ -68,8 +69,9 @@
   step in it is left out.
 
 ### Drafts
-- A title line is "Which Suspect Is Lying?", alone or with "Case" and a number. Only the first line
-  that isn't blank can be one.
+- A title line is "Which Suspect Is Lying?", alone or with "Case" and a case number. That's one word
+  that starts with 0 to 9 or `own-`, and any kind of space ends a word. Only the first line that
+  isn't blank can be a title.
 - A byte-order mark is ignored. A line that isn't UTF-8 breaks the rules, and so exits with 2.
 - "Line N" counts every line of the file. Only one mistake is reported, and one in the names or in
   their count comes before one in a statement.

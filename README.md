@@ -165,6 +165,7 @@ code that draws the puzzle's page never calls the functions that say whether a s
 - That every statement that a draft may have reads back as it was printed, and that `--text` output
   reads back as itself. The model of a reader agrees with the key or the error of 1,600 random
   drafts, though it takes "a second guess" on trust.
+- That every line before the rule, but for blank lines and a title, is in the printed story.
 - That the seed that's shown makes the same text and pages again, and that `--answer` answers them.
 - That a draft of all `?` keeps the rules of a new puzzle, and that the search gives up in time.
 - That a cast keeps its faces, and that a draft's pages pass the same checks as a seed's.

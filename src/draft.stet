@@ -54,7 +54,12 @@ fn meaningful_lines(file: [u8]) -> List<Line> {
 
 // A line that only begins like the title is part of the story.
 fn is_title(words: Str) -> Bool {
-  words == title or (words.strip_prefix("{title} Case ") is some(number) and not number.has(' '))
+  words == title or (words.strip_prefix("{title} Case ") is some(rest) and is_case_number(rest))
+}
+
+fn is_case_number(words: Str) -> Bool {
+  (words.get(0) is some('0'..='9') or words.starts_with("own-"))
+    and not words.chars.any(character => character.is_space())
 }
 
 type Rule { suspect_count: SuspectCount, liar_count: LiarCount }
