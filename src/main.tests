@@ -567,3 +567,18 @@ test "a first line is a title only if “Case” is followed by a case number" w
     }
   })
 }
+
+test "a lost quotation mark is reported as that" with scenarios {
+  text = seed_1.utf8_lossy()
+  (draft, number) = each(
+    (text.replace("but not both.”", "but not both."), 7),
+    (text.replace("Caleb didn’t eat the cake.”", "Caleb didn’t eat the cake."), 10),
+    ("{draft_with_a_blank}\"\n", 5),
+  )
+
+  problem = "a statement needs a quotation mark at both ends or at neither"
+  with_tool(() => {
+    expect run_draft(draft, "--text --seed 1")
+      == CommandResult { exit_code: 2, stderr: "whodunit: line {number}: {problem}\n" }
+  })
+}
