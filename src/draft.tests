@@ -49,6 +49,28 @@ test "quotation marks are optional, and may be straight" {
   expect with_line(4, "Tom (he): {said}") == sample_draft()
 }
 
+test "a quotation mark at one end alone is the mistake, whatever the statement says" {
+  said = each(
+    "",
+    "?",
+    "I didn't eat it.",
+    "Either Priya ate it or Zoë is lying, or both.",
+    "Priya ate it or Zoë is lying.",
+    "Priya “ate” it.",
+    "Dev ate it.",
+    "I am lying.",
+    "Zoë ate it, and Zoë is lying.",
+  )
+
+  mark = each("\"", "“", "”")
+  expect error_with(4, "Tom: {each(mark + said, said + mark)}")
+    == "line 4: a statement needs a quotation mark at both ends or at neither"
+
+  // Either way of mending it leaves just the statement's own mistake, if it has one.
+  expect error_with(4, "Tom: “{said}”") == error_with(4, "Tom: {said}")
+  expect not error_with(4, "Tom: {said}").contains("quotation mark")
+}
+
 test "a story's lines are joined, and kept whatever they look like" {
   first = each("{title} Nobody knew.", "{title} Case closed, they said.", "Tom: I ate it.")
   second = each(title, "Exactly one suspect ate the cake.", "?")
