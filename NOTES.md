@@ -83,6 +83,8 @@
   printed as it's spelled before its colon. Names that differ only in their capitals are different.
 - A statement needs its capitals, commas and full stop, and has both quotation marks or neither.
   Speakers may call themselves by name, which is printed as "I".
+- A quotation mark is a double one, straight or curly. One at just one end of a statement or a `?`,
+  whichever way it curls, is reported before any other mistake in that statement.
 - The faces depend only on the names and their "(she)" or "(he)", in whatever order. A suspect with
   neither gets a face that could be anyone's. `--text` leaves those marks out, so a draft that's
   read back may have other faces under the same case number.

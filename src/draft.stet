@@ -166,6 +166,10 @@ fn is_accent(character: Char) -> Bool {
 
 fn parse_speech(line: Line, speaker: Suspect, names: [Text]) -> Statement? {
   said = line.halves().1
+  if has_quote_at_one_end(said) {
+    fail line.mistake("a statement needs a quotation mark at both ends or at neither")
+  }
+
   words = inside_quotes(said) else said
   if words == "?" { return none }
 
@@ -173,6 +177,16 @@ fn parse_speech(line: Line, speaker: Suspect, names: [Text]) -> Statement? {
     fail line.mistake(misstatement.message())
   }
 }
+
+fn has_quote_at_one_end(said: Str) -> Bool {
+  match said.char_list() {
+    [] => false
+    [only] => is_quote(only)
+    [first, .., last] => is_quote(first) != is_quote(last)
+  }
+}
+
+fn is_quote(character: Char) -> Bool { character is '"' | '“' | '”' }
 
 fn inside_quotes(said: Str) -> Str? {
   opened = try (said.strip_prefix("“") else said.strip_prefix("\""))

@@ -114,7 +114,7 @@ test "a mistake in one line gives its number, and says what's wrong" {
     (3, "Priya (they): ?", "only “(she)” or “(he)”"),
     (3, "Priya says that Tom ate it.", "a suspect’s line needs"),
     (3, "Priya:", "a statement has to be"),
-    (3, "Priya: Tom ate it.”", "a statement has to be"),
+    (3, "Priya: Tom ate it.”", "a statement needs a quotation mark"),
     (4, "Tom: Dev ate it.", "“Dev” isn’t one of the suspects"),
     (4, "Tom: Tom is lying.", "a statement can’t speak of its speaker’s honesty"),
     (4, "Tom: I ate it, and Tom ate it.", "a statement can’t speak of one suspect twice"),
