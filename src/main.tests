@@ -582,3 +582,27 @@ test "a lost quotation mark is reported as that" with scenarios {
       == CommandResult { exit_code: 2, stderr: "whodunit: line {number}: {problem}\n" }
   })
 }
+
+// README.md's draft, with other lines before the suspects'.
+fn draft_starting(start: Str) -> Text { "{start}\n{draft_with_a_blank.lines()[2..].join("\n")}\n" }
+
+test "a story isn't blamed for a bad rule" with scenarios {
+  story = "Nobody knows exactly who is lying."
+  (draft, error) = each(
+    (
+      draft_starting("{story}\nOne suspect ate the cake. One of the three is lying."),
+      "the rule is missing",
+    ),
+    (
+      draft_starting("{story}\nExactly one of the three is lying.")
+        + "Who ate the cake, and who must be lying?\n",
+      "line 2: the rule needs",
+    ),
+  )
+
+  with_tool(() => {
+    result = run_draft(draft, "--text --seed 1")
+    expect result.exit_code == 2 and result.stdout == ""
+    expect result.stderr.starts_with("whodunit: {error}")
+  })
+}
