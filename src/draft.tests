@@ -141,3 +141,29 @@ test "a story that couldn't be read back is refused" {
   expect error_with(1, "So: Who ate the cake,\nand who must be lying?")
     .starts_with("the story can’t ask")
 }
+
+// None of these is a correct rule, but some are attempts at one.
+table NotARule   | words: Str                             | is_attempt: Bool {
+  culprit_half   | "Exactly one suspect ate the cake."    | true
+  liars_half     | "  exactly one of the three is lying." | true
+  capitals       | "EXACTLY two suspects."                | true
+  no_spaces      | "Exactly:one-suspect"                  | true
+  other_subject  | "Exactly at noon, the cake was gone."  | false
+  liars_story    | "Nobody knows exactly who is lying."   | false
+  suspects_story | "It’s gone. Exactly one suspect knows why." | false
+  inexact        | "One suspect ate the cake. One of the three is lying." | false
+  speech         | "Tom: Exactly one of us is lying."     | false
+  blank          | ""                                     | false
+}
+
+test "with no correct rule, the last attempt is named, or else the rule is missing" (
+  lines: List<NotARule>,
+) {
+  // Nothing after the closing question is part of the draft.
+  end = each("", "\n{question}\n{NotARule.culprit_half.words}")
+  error = error_with(2, lines.map(line => line.words).join("\n") + end)
+  expect error.starts_with(match lines.find_last_where(line => line.is_attempt) {
+    some(at) => "line {at + 2}: the rule needs"
+    none => "the rule is missing"
+  })
+}
