@@ -73,6 +73,10 @@ nothing.
 | 3 | Nobody can be guilty, more than one could be, no liar can be named, or the key would need a second guess |
 | 3 | The search found no statements that work |
 
+If no rule is correct, the error names the last line that starts with "Exactly", in any capitals,
+and has "suspect" or "lying" in it. That could be a line of your story. If there's no such line, it
+says that the rule is missing.
+
 The program may read just the draft and the places where it saves. So a draft can't be named through
 a link that's in `--out`'s folder and leads out of it. That's refused with "access is denied" and
 exit code 1. Use the draft's real name.

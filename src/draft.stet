@@ -87,8 +87,8 @@ fn find_rule(lines: [Line]) -> (Int, Rule) {
 }
 
 fn looks_like_a_rule(words: Str) -> Bool {
-  words.lower_ascii().contains("exactly ")
-    and (words.contains(" suspect") or words.contains(" lying"))
+  words.lower_ascii().starts_with("exactly")
+    and (words.contains("suspect") or words.contains("lying"))
 }
 
 fn parse_story(lines: [Line]) -> Text {
