@@ -606,3 +606,15 @@ test "a story isn't blamed for a bad rule" with scenarios {
     expect result.stderr.starts_with("whodunit: {error}")
   })
 }
+
+test "a story that asks the closing question is told so, with its line" with scenarios {
+  rule = draft_with_a_blank.lines()[1]
+  draft = draft_starting("Who ate the cake, and who must be lying? Read on.\n{rule}")
+  with_tool(() => {
+    expect run_draft(draft, "--text --seed 1") == CommandResult {
+      exit_code: 2,
+      stderr: "whodunit: line 1: the story can’t ask “Who ate the cake, and who must be lying?”, "
+        + "since that ends a draft\n",
+    }
+  })
+}
