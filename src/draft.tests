@@ -167,3 +167,23 @@ test "with no correct rule, the last attempt is named, or else the rule is missi
     none => "the rule is missing"
   })
 }
+
+test "the first line that asks the question before the rule is named" (
+  above: List<NotARule>,
+  below: List<NotARule>,
+) {
+  asking = each(question, "So: {question} Read on.", "{title} {question}", "{sample[1]} {question}")
+  lines = above.map(line => "{line.words}") + [asking] + below.map(line => "{line.words}")
+  start = each("", "\u{feff}") + lines.join("\r\n") + each("", "\n{question}")
+  expect parse_draft("{start}\n  {sample[1..].join("\r\n")}\n{question}") fails Mistake {
+    line_number: some(above.size + 1),
+    problem: "the story can’t ask “{question}”, since that ends a draft",
+  }
+}
+
+test "whatever follows a finished draft's question is ignored, even another draft" (
+  rest: List<u8>,
+) {
+  draft = "{sample.join("\n")}\n{question}"
+  expect parse_draft(concat([draft, rest, "\nAnother story.\n", draft])) == sample_draft()
+}
