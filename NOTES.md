@@ -77,6 +77,9 @@
   their count comes before one in a statement.
 - The story can't be empty. Nor can its lines, once joined, be a rule or contain the closing
   question, since that couldn't be read back.
+- If a line has the closing question before the file's first correct rule, the error names the first
+  such line, ahead of any other mistake. With no correct rule at all, the question just ends the
+  draft, so no line after it is blamed for the rule.
 - The story is printed as it was typed. If it has a control character that SVG can't hold, it's
   refused with exit code 2, except with `--text` or `--answer`.
 - An accent may be typed as a separate character, and it's the same name either way. A name is

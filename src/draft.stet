@@ -22,8 +22,15 @@ type Line { number: Int, words: Text }
 
 fn Line.mistake(self, problem: Str) -> Mistake { Mistake { line_number: @number, problem } }
 
+const asks_too_soon: Text = "the story can’t ask “{question}”, since that ends a draft"
+
 pub fn parse_draft(file: [u8]) -> Draft {
-  lines = meaningful_lines(file)
+  contents = file.strip_prefix("\u{feff}") else file
+  if question_before_rule(contents) is some(line_number) {
+    fail Mistake { line_number, problem: asks_too_soon }
+  }
+
+  lines = meaningful_lines(contents)
   (rule_at, rule) = find_rule(lines)
   opening = parse_story(lines[..rule_at])
   lineup = lines[rule_at + 1..]
@@ -36,9 +43,24 @@ pub fn parse_draft(file: [u8]) -> Draft {
   Draft { story: Story { people, opening }, statements, liar_count: rule.liar_count }
 }
 
+// Returns the line number of a closing question that comes before the first correct rule.
+fn question_before_rule(file: [u8]) -> Int? {
+  lines = file.split('\n').list()
+  at = try lines.find_where(line => line.contains(question))
+
+  // Looking backward saves going through a long story.
+  if lines[..at].last_where(is_rule) is not none { return none }
+
+  if lines[at + 1..].any(is_rule) { at + 1 } else { none }
+}
+
+fn is_rule(line: [u8]) -> Bool {
+  line.utf8() is some(text) and parse_rule(unicode.trim(text)) is not none
+}
+
 // Leaves out all that `--text` prints around a draft.
 fn meaningful_lines(file: [u8]) -> List<Line> {
-  (draft, _) = (file.strip_prefix("\u{feff}") else file).cut_bytes(question)
+  (draft, _) = file.cut_bytes(question)
   var lines = List<Line>(), number = 0
   for bytes in draft.split('\n') {
     number += 1
@@ -99,9 +121,7 @@ fn parse_story(lines: [Line]) -> Text {
   // The story is printed as one line, which has to be read back as a story.
   story = lines.map(line => line.words).join(" ")
   if parse_rule(story) is not none { fail Mistake { problem: "the story can’t be just a rule" } }
-  if story.contains(question) {
-    fail Mistake { problem: "the story can’t ask “{question}”, since that ends a draft" }
-  }
+  if story.contains(question) { fail Mistake { problem: asks_too_soon } }
 
   story
 }
