@@ -162,6 +162,8 @@ fn warn_of_flaws(edition: Edition, options: Options) {
 }
 
 fn show_seed(edition: Edition, seed: Seed) {
+  claim io.print_error.calls.size == 1
+
   io.print_error("whodunit: to make case {edition.case_number} again, give --seed {seed}")
 }
 
