@@ -1,10 +1,12 @@
 # Notes
 
 ## Open questions about the spec
-- What should `--answer` say when the clues don't settle every liar, as in case 31-4-2? The ticket's
-  "The two liars were …" would have to accuse someone who may be truthful, or list too few, against
-  rules 3 and 2. For now it gives the rule's count and just those who must be lying: "The two liars
-  included Abe, but the clues don’t settle who else lied."
+- When a bad rule is looked for, does "in any capitals" go for "suspect" and "lying", or just for
+  "Exactly"? For now it's just "Exactly", so a rule that's all in capitals is said to be missing.
+- What's the error if the story asks the closing question and no rule is correct? For now the
+  question ends the draft, so the rule is said to be missing even if a mistyped one follows.
+- Should a file of several puzzles, whose first has a bad rule, be told of that rule? Its first
+  closing question comes before the first correct rule, so for now it gets "the story can’t ask …".
 
 ## Rules that must always hold
 1. Exactly one suspect can be guilty under the printed rule, and the key names that one.
@@ -45,7 +47,7 @@
   suspects say the same thing. In a new puzzle, nobody confesses or repeats another in other words
   either, as by clearing everyone else or by turning an "if" around.
 - A statement that can never be true isn't a confession. It's one that's false whoever ate the cake
-  and whoever lies. As with the other warnings, the count of liars plays no part in that.
+  and whoever lies.
 - Warnings of confessions and of statements that can never be true come first, together in the
   suspects' order. Pairs follow, with the earlier suspect named first, ordered by that suspect and
   then by the other. Three who say the same make three pairs. Two statements that can never be true
@@ -89,8 +91,7 @@
 - A quotation mark is a double one, straight or curly. One at just one end of a statement or a `?`,
   whichever way it curls, is reported before any other mistake in that statement.
 - The faces depend only on the names and their "(she)" or "(he)", in whatever order. A suspect with
-  neither gets a face that could be anyone's. `--text` leaves those marks out, so a draft that's
-  read back may have other faces under the same case number.
+  neither gets a face that could be anyone's. Those marks don't change the case number.
 - A `?` is never filled with something that's true whatever happened.
 - A seed gives the same filling, or gives up, on any machine, and with or without `--text` or
   `--answer`.

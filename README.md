@@ -26,18 +26,20 @@ its output. [test/seed-1.txt](test/seed-1.txt) is a whole puzzle with its key.
 
 In a few cases, someone confesses in other words, or two statements mean the same. A run without
 `--seed` skips those. A seed that's given still makes its puzzle, with a line on standard error for
-each flaw. The exit code is still 0, even if that line can't be written.
+each flaw. The exit code is still 0, even if that line can't be written. Warnings ignore the count of
+liars, so "Amara is lying, and Cora is lying" gets none even when only one lies.
 
     whodunit: warning: in case 32-3-1, Barry confesses; try another seed
     whodunit: warning: in case 5-5-2, Dora and Edith say the same thing; try another seed
 
 The pages are only made to fit in the fonts that they name: Helvetica, Arial or Liberation Sans, and
 for the title Georgia, Liberation Serif or Times New Roman. Georgia hasn't been tried. In a wider
-font, such as DejaVu, words may touch the edges of their bubbles.
+font, such as DejaVu, words may touch the edges of their bubbles. Choose A4 paper to print the pages.
 
 ## Your own draft
 A draft is a UTF-8 file with a story, the rule, and a line for each suspect. Any `--text` output is
-a draft too, so you can start from a case and edit it.
+a draft too, so you can start from a case and edit it. A draft that's read back may have other faces,
+since `--text` leaves out "(she)" and "(he)".
 
     The cake was meant for Tom's last day.
     Exactly one suspect ate the cake. Exactly one of the three is lying.
@@ -45,6 +47,9 @@ a draft too, so you can start from a case and edit it.
     Tom (he): I didn't eat it.
     Zoë: ?
 
+- A story wraps only at ordinary spaces.
+- The closing question, "Who ate the cake, and who must be lying?", ends a draft. So the story can't
+  ask it, and a file of several puzzles is read as its first.
 - A name is 2 to 12 Latin letters, with any accents, and starts with a capital. "(she)" or "(he)"
   chooses the kind of face.
 - A statement is "A.", "A, and B.", "If A, then B.", "Either A or B, or both." or "Either A or B,
@@ -90,6 +95,8 @@ seed is lost, type the printed statement over each `?`. Its other warnings and r
     Case 1-4-2: Ben ate the cake. The two liars were Aiko and Caleb.
     Case 32-3-1: Barry ate the cake. The liar was Amara.
 
+It needs the same `--suspects` and `--liars` too, so compare its case number with the page's.
+
 Like the key, it names only those who must be lying. If there are others, it says so:
 
     Case 31-4-2: Chen ate the cake. The two liars included Abe, but the clues don’t settle who else lied.
@@ -116,8 +123,7 @@ These take the meaning of a statement as given, and don't say that a puzzle is e
 - That answer is one line if no name or case number has a line break. That none has is only tested.
 - Without `--seed` or `--from`, a puzzle has no flaw: nobody confesses or says what can never be
   true, and no two statements mean the same. That's checked on every such run, and the check is
-  proved to find just those flaws. It ignores the count of liars, so "Amara is lying, and Cora is
-  lying" passes even when only one lies.
+  proved to find just those flaws. Like the warnings, it ignores the count of liars.
 - A run warns just when it has saved, printed or answered a puzzle with a flaw. That each flaw gets
   one line, with the right words and in the right order, is only tested.
 
@@ -170,6 +176,7 @@ code that draws the puzzle's page never calls the functions that say whether a s
   reads back as itself. The model of a reader agrees with the key or the error of 1,600 random
   drafts, though it takes "a second guess" on trust.
 - That every line before the rule, but for blank lines and a title, is in the printed story.
+- Which mistake a refused draft is told of, and on which line.
 - That the seed that's shown makes the same text and pages again, and that `--answer` answers them.
 - That a draft of all `?` keeps the rules of a new puzzle, and that the search gives up in time.
 - That a cast keeps its faces, and that a draft's pages pass the same checks as a seed's.
