@@ -172,6 +172,8 @@ test "the first line that asks the question before the rule is named" (
   above: List<NotARule>,
   below: List<NotARule>,
 ) {
+  set_time_limit(120s)
+
   asking = each(question, "So: {question} Read on.", "{title} {question}", "{sample[1]} {question}")
   lines = above.map(line => "{line.words}") + [asking] + below.map(line => "{line.words}")
   start = each("", "\u{feff}") + lines.join("\r\n") + each("", "\n{question}")
