@@ -1,13 +1,5 @@
 # Notes
 
-## Open questions about the spec
-- When a bad rule is looked for, does "in any capitals" go for "suspect" and "lying", or just for
-  "Exactly"? For now it's just "Exactly", so a rule that's all in capitals is said to be missing.
-- What's the error if the story asks the closing question and no rule is correct? For now the
-  question ends the draft, so the rule is said to be missing even if a mistyped one follows.
-- Should a file of several puzzles, whose first has a bad rule, be told of that rule? Its first
-  closing question comes before the first correct rule, so for now it gets "the story can’t ask …".
-
 ## Rules that must always hold
 1. Exactly one suspect can be guilty under the printed rule, and the key names that one.
 2. The count of liars is exact: "exactly two" never means "at least two" or "at most two".

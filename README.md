@@ -80,7 +80,12 @@ nothing.
 
 If no rule is correct, the error names the last line that starts with "Exactly", in any capitals,
 and has "suspect" or "lying" in it. That could be a line of your story. If there's no such line, it
-says that the rule is missing.
+says that the rule is missing. These errors have three limits:
+
+- "In any capitals" goes for "Exactly" alone, so a rule that's all in capitals is said to be missing.
+- With no correct rule, the closing question just ends the draft, so a mistyped rule after it is
+  said to be missing too.
+- A file of several puzzles whose first has a bad rule is refused at its first closing question.
 
 The program may read just the draft and the places where it saves. So a draft can't be named through
 a link that's in `--out`'s folder and leads out of it. That's refused with "access is denied" and
