@@ -189,3 +189,39 @@ test "whatever follows a finished draft's question is ignored, even another draf
   draft = "{sample.join("\n")}\n{question}"
   expect parse_draft(concat([draft, rest, "\nAnother story.\n", draft])) == sample_draft()
 }
+
+test "a question before the rule is reported before a line that isn't UTF-8, and that before the rest" {
+  rest = "\n{sample[1..].join("\n")}"
+  expect parse_draft(concat([[0xeb], "\n{question}", rest])) fails Mistake {
+    line_number: some(2),
+    problem: asks_too_soon,
+  }
+
+  expect parse_draft(concat(["Gone.\n", [0xeb], " {question}"])) fails Mistake {
+    line_number: some(2),
+    problem: "this isn’t UTF-8",
+  }
+
+  expect parse_draft(concat([
+    "Who ate the cake,\nand who must be lying?",
+    rest,
+    "\n",
+    [0xeb],
+    "\n",
+    [0xeb],
+  ])) fails Mistake { line_number: some(7), problem: "this isn’t UTF-8" }
+}
+
+test "a rule on the question's own line is cut off with it, or left with no suspects" {
+  expect error_with(2, "{question} {sample[1]}").starts_with("the rule is missing")
+  expect error_with(2, "{sample[1]} {question}")
+    == "the rule counts three suspects, but the draft has none"
+}
+
+test "a quotation mark that curls the wrong way encloses nothing, even with one at the other end" {
+  mark = each("\"", "“", "”")
+  expect error_with(4, "Tom: {each("”?{mark}", "{mark}?“")}")
+    .starts_with("line 4: a statement has to be")
+}
+
+expect error_with(2, sample[1].upper_ascii()).starts_with("the rule is missing")

@@ -618,3 +618,83 @@ test "a story that asks the closing question is told so, with its line" with sce
     }
   })
 }
+
+test "--answer says so if the clues don't settle every liar" with scenarios {
+  with_tool(() => {
+    expect run_command("--seed 31 --answer") == CommandResult {
+      stdout: "Case 31-4-2: Chen ate the cake. "
+        + "The two liars included Abe, but the clues don’t settle who else lied.\n",
+    }
+  })
+}
+
+test "a draft with every kind of flaw warns of each, in order" with scenarios {
+  draft = """
+    The cake was gone by noon.
+    Exactly one suspect ate the cake. Exactly three of the four are lying.
+    Priya: Tom ate the cake, and Zoë ate it.
+    Tom: I ate the cake.
+    Zoë: Tom ate it.
+    Al: Priya ate it.
+    """
+
+  with_tool(() => {
+    expect run_draft(draft, "--answer") == CommandResult {
+      stdout: "Case own-bb2297d6: Priya ate the cake. The three liars were Priya, Tom and Zoë.\n",
+      stderr: "whodunit: warning: in case own-bb2297d6, Priya’s statement can never be true\n"
+        + "whodunit: warning: in case own-bb2297d6, Tom confesses\n"
+        + "whodunit: warning: in case own-bb2297d6, Tom and Zoë say the same thing\n",
+    }
+  })
+}
+
+const own_ec987b45: [u8] = embed "../test/case-own-ec987b45.txt"
+const question = "Who ate the cake, and who must be lying?"
+const sound_lineup = "Priya: Tom ate the cake.\nTom: Zoë is telling the truth.\nZoë: Priya ate it."
+
+test "a file of several puzzles is read as its first" with scenarios {
+  second =
+    draft_of_three("Al: ?\nBo: ?\nCy: ?").replace("one of the three is", "two of the three are")
+  with_tool(() => {
+    expect run_draft("\u{feff}{draft_of_three(sound_lineup)}{question}\n{second}", "--text")
+      == CommandResult { stdout: own_ec987b45.utf8_lossy() }
+  })
+}
+
+test "if the first of several puzzles has a bad rule, its closing question is refused"
+    with scenarios {
+  second = draft_of_three(sound_lineup)
+  first = second.replace("one of the three", "1 of the three")
+  with_tool(() => {
+    expect run_draft("{first}{question}\n{second}", "--text") == CommandResult {
+      exit_code: 2,
+      stderr: "whodunit: line 6: the story can’t ask “{question}”, since that ends a draft\n",
+    }
+  })
+}
+
+test "a mistake in the names is reported before one in an earlier statement" with scenarios {
+  with_tool(() => {
+    expect run_draft(draft_of_three("Priya: Tom did it.\nZoë: ?\nZoë: ?"), "--text")
+      == CommandResult {
+        exit_code: 2,
+        stderr: "whodunit: line 5: two suspects have the name Zoë\n",
+      }
+  })
+}
+
+test "quotation marks that curl the wrong way are read as part of the statement" with scenarios {
+  lineup = sound_lineup.replace("Tom ate the cake.", "”Tom ate the cake.“")
+  with_tool(() => {
+    result = run_draft(draft_of_three(lineup), "--text")
+    expect result.exit_code == 2 and result.stdout == ""
+    expect result.stderr.starts_with("whodunit: line 3: a statement has to be")
+  })
+}
+
+test "a finished draft whose story won't fit is refused" with scenarios {
+  with_tool(() => {
+    expect run_draft("It was a long day.\n".repeat(60) + draft_of_three(sound_lineup), "--out week")
+      == CommandResult { exit_code: 2, stderr: "whodunit: the story won’t fit on the page\n" }
+  })
+}
