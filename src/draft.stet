@@ -18,60 +18,87 @@ pub fn Mistake.message(self) -> Text {
   if @line_number is some(number) { "line {number}: {@problem}" } else { @problem }
 }
 
-type Line { number: Int, words: Text }
+// Its words have no space around them, and its number counts every line from 1.
+type Line { number: Int, words: Str }
 
 fn Line.mistake(self, problem: Str) -> Mistake { Mistake { line_number: @number, problem } }
 
-const asks_too_soon: Text = "the story can’t ask “{question}”, since that ends a draft"
-
+// Only one mistake is reported, which is the first that these steps come to.
 pub fn parse_draft(file: [u8]) -> Draft {
-  contents = file.strip_prefix("\u{feff}") else file
-  if question_before_rule(contents) is some(line_number) {
-    fail Mistake { line_number, problem: asks_too_soon }
-  }
-
-  lines = meaningful_lines(contents)
-  (rule_at, rule) = find_rule(lines)
-  opening = parse_story(lines[..rule_at])
-  lineup = lines[rule_at + 1..]
-  people = parse_cast(lineup, rule.suspect_count)
+  outline = find_outline(file.strip_prefix("\u{feff}") else file)
+  people = parse_cast(outline.lineup, outline.rule.suspect_count)
 
   names = people.map(person => person.name)
   var statements = List<Statement?>()
-  for speaker, line in lineup { statements.push(parse_speech(line, speaker, names)) }
+  for speaker, line in outline.lineup { statements.push(parse_speech(line, speaker, names)) }
 
-  Draft { story: Story { people, opening }, statements, liar_count: rule.liar_count }
+  Draft {
+    story: Story { people, opening: outline.opening },
+    statements,
+    liar_count: outline.rule.liar_count,
+  }
 }
 
-// Returns the line number of a closing question that comes before the first correct rule.
-fn question_before_rule(file: [u8]) -> Int? {
-  lines = file.split('\n').list()
-  at = try lines.find_where(line => line.contains(question))
+// A draft whose suspects' lines haven't been read yet.
+type Outline { opening: Text, rule: Rule, lineup: List<Line> }
 
-  // Looking backward saves going through a long story.
-  if lines[..at].last_where(is_rule) is not none { return none }
+// The closing question ends a draft, even in the middle of a line, so the story can't ask it.
+fn find_outline(file: [u8]) -> Outline {
+  asks_too_soon = "the story can’t ask “{question}”, since that ends a draft"
+  (before, after) = file.cut_bytes(question)
+  draft = read_passage(before)
 
-  if lines[at + 1..].any(is_rule) { at + 1 } else { none }
-}
-
-fn is_rule(line: [u8]) -> Bool {
-  line.utf8() is some(text) and parse_rule(unicode.trim(text)) is not none
-}
-
-// Leaves out all that `--text` prints around a draft.
-fn meaningful_lines(file: [u8]) -> List<Line> {
-  (draft, _) = file.cut_bytes(question)
-  var lines = List<Line>(), number = 0
-  for bytes in draft.split('\n') {
-    number += 1
-    text = bytes.utf8() else fail Mistake { line_number: number, problem: "this isn’t UTF-8" }
-    words = unicode.trim(text)
-    if not words.is_empty() { lines.push(Line { number, words }) }
+  // If the first correct rule comes after the question, the story must have asked it. A rule has a
+  // line to itself, so what's beside the question doesn't count.
+  if after is some(rest)
+      and not draft.has_rule(except_line: draft.line_count)
+      and read_passage(rest).has_rule(except_line: 1) {
+    fail Mistake { line_number: draft.line_count, problem: asks_too_soon }
   }
 
-  if lines.first() is some(first) and is_title(first.words) { lines.remove(0) }
+  if draft.first_not_utf8 is some(line_number) {
+    fail Mistake { line_number, problem: "this isn’t UTF-8" }
+  }
 
-  lines
+  lines = without_title(draft.lines)
+  (rule_at, rule) = find_rule(lines)
+  opening = parse_story(lines[..rule_at])
+
+  // Joining the story's lines may have put the question together.
+  if opening.contains(question) { fail Mistake { problem: asks_too_soon } }
+
+  Outline { opening, rule, lineup: lines[rule_at + 1..] }
+}
+
+// A stretch of the file. `lines` leaves out those that are blank or aren't UTF-8.
+type Passage { lines: List<Line> = [], line_count: Int = 0, first_not_utf8: Int? = none }
+
+fn read_passage(bytes: [u8]) -> Passage {
+  var passage = Passage {}
+  for line in bytes.split('\n') {
+    passage.line_count += 1
+    text = line.utf8() else {
+      passage.first_not_utf8 = passage.first_not_utf8 else passage.line_count
+      continue
+    }
+
+    words = unicode.trim(text)
+    if not words.is_empty() {
+      passage.lines.push(Line { number: passage.line_count, words })
+    }
+  }
+
+  passage
+}
+
+fn Passage.has_rule(self, except_line: Int) -> Bool {
+  // Looking backward saves going through a long story.
+  @lines.last_where(line => line.number != except_line and parse_rule(line.words) is not none)
+    is not none
+}
+
+fn without_title(lines: [Line]) -> [Line] {
+  if lines.first() is some(first) and is_title(first.words) { lines[1..] } else { lines }
 }
 
 // A line that only begins like the title is part of the story.
@@ -121,7 +148,6 @@ fn parse_story(lines: [Line]) -> Text {
   // The story is printed as one line, which has to be read back as a story.
   story = lines.map(line => line.words).join(" ")
   if parse_rule(story) is not none { fail Mistake { problem: "the story can’t be just a rule" } }
-  if story.contains(question) { fail Mistake { problem: asks_too_soon } }
 
   story
 }

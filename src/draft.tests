@@ -194,7 +194,7 @@ test "a question before the rule is reported before a line that isn't UTF-8, and
   rest = "\n{sample[1..].join("\n")}"
   expect parse_draft(concat([[0xeb], "\n{question}", rest])) fails Mistake {
     line_number: some(2),
-    problem: asks_too_soon,
+    problem: "the story can’t ask “{question}”, since that ends a draft",
   }
 
   expect parse_draft(concat(["Gone.\n", [0xeb], " {question}"])) fails Mistake {
