@@ -211,12 +211,8 @@ fn is_accent(character: Char) -> Bool {
 }
 
 fn parse_speech(line: Line, speaker: Suspect, names: [Text]) -> Statement? {
-  said = line.halves().1
-  if has_quote_at_one_end(said) {
-    fail line.mistake("a statement needs a quotation mark at both ends or at neither")
-  }
-
-  words = inside_quotes(said) else said
+  words = unquoted(line.halves().1)
+    else fail line.mistake("a statement needs a quotation mark at both ends or at neither")
   if words == "?" { return none }
 
   parse_statement(words, speaker, names) catch misstatement {
@@ -224,17 +220,22 @@ fn parse_speech(line: Line, speaker: Suspect, names: [Text]) -> Statement? {
   }
 }
 
-fn has_quote_at_one_end(said: Str) -> Bool {
-  match said.char_list() {
-    [] => false
-    [only] => is_quote(only)
-    [first, .., last] => is_quote(first) != is_quote(last)
-  }
+table QuotationMark | text: Str | can_open: Bool | can_close: Bool {
+  straight          | "\""      | true           | true
+  left              | "“"       | true           | false
+  right             | "”"       | false          | true
 }
 
-fn is_quote(character: Char) -> Bool { character is '"' | '“' | '”' }
+// Returns none if just one end has a quotation mark, whichever way that curls.
+fn unquoted(said: Str) -> Str? {
+  first = QuotationMark.all.first_where(mark => said.starts_with(mark.text))
+  rest = said.trim_prefix(first?.text else "")
+  last = QuotationMark.all.first_where(mark => rest.ends_with(mark.text))
+  match (first, last) {
+    (some(_), none) | (none, some(_)) => none
+    (some(start), some(end)) if start.can_open and end.can_close => rest.trim_suffix(end.text)
 
-fn inside_quotes(said: Str) -> Str? {
-  opened = try (said.strip_prefix("“") else said.strip_prefix("\""))
-  opened.strip_suffix("”") else opened.strip_suffix("\"")
+    // If there are two and one curls the wrong way, neither is missing, but they enclose nothing.
+    (some(_), some(_)) | (none, none) => said
+  }
 }
