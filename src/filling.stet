@@ -1,8 +1,9 @@
 // Writes the statements that a draft leaves to the program.
 import random { Rng }
 import ./draft { Draft }
+import ./flaws { Flaw, flaws, has_flaw }
 import ./key { Key }
-import ./maker { Flaw, draw_any_statement, flaws, has_flaw, make_key }
+import ./maker { draw_any_statement, make_key }
 import ./puzzle { Puzzle, Statement }
 import ./soundness { sound_key }
 

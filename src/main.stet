@@ -5,7 +5,7 @@ import system
 import ./draft { parse_draft }
 import ./edition { Edition, Recipe, Seed, draft_edition, make_edition }
 import ./filling { NoFilling }
-import ./maker { Flaw, each_allows_innocence, flaws, nobody_repeats_another }
+import ./flaws { Flaw, each_allows_innocence, flaws, nobody_repeats_another }
 import ./plain_text { answer_line, plain_text }
 import ./puzzle { LiarCount, SuspectCount }
 import ./soundness { Unsound }
