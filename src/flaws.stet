@@ -13,7 +13,7 @@ pub spec fn each_allows_innocence(puzzle: Puzzle) -> Bool {
 }
 
 // Of any two statements, one could be true while the other is false.
-pub spec fn nobody_repeats_another(puzzle: Puzzle) -> Bool {
+pub spec fn nobody_echoes_another(puzzle: Puzzle) -> Bool {
   every later in 0..puzzle.statements.size {
     every earlier in 0..later {
       any account: Account {
@@ -24,6 +24,7 @@ pub spec fn nobody_repeats_another(puzzle: Puzzle) -> Bool {
   }
 }
 
+// An echo is two statements that mean the same, whatever their words.
 pub type Flaw = confession(Suspect) | never_true(Suspect) | echo(Suspect, Suspect)
 
 pub fn Flaw.speakers(self) -> List<Suspect> {
@@ -33,11 +34,9 @@ pub fn Flaw.speakers(self) -> List<Suspect> {
   }
 }
 
-// Lists who confesses or says what can never be true, and then who repeats another, in any words.
-// The maker only looks at the words, and can't be made stricter without changing what some printed
-// case numbers make.
+// Lists who confesses or says what can never be true, and then who echoes another.
 pub fn flaws(puzzle: Puzzle) -> List<Flaw> {
-  claim result.is_empty() == (each_allows_innocence(puzzle) and nobody_repeats_another(puzzle))
+  claim result.is_empty() == (each_allows_innocence(puzzle) and nobody_echoes_another(puzzle))
   claim every flaw: Flaw { result.has(flaw) == has_flaw(puzzle, flaw) }
 
   var found = List<Flaw>()
@@ -56,7 +55,7 @@ pub fn flaws(puzzle: Puzzle) -> List<Flaw> {
     for later in earlier + 1..puzzle.size() {
       invariant has_flaws_before(puzzle, found, earlier, later)
 
-      if say_the_same(puzzle, earlier, later) { found.push(:echo(earlier, later)) }
+      if is_echo(puzzle, earlier, later) { found.push(:echo(earlier, later)) }
     }
   }
 
@@ -92,13 +91,13 @@ spec fn has_flaws_before(puzzle: Puzzle, found: [Flaw], earlier: Int, later: Int
 
 proof fn only_flaws_break_the_rules(puzzle: Puzzle, found: [Flaw]) {
   require every flaw: Flaw { found.has(flaw) == has_flaw(puzzle, flaw) }
-  claim found.is_empty() == (each_allows_innocence(puzzle) and nobody_repeats_another(puzzle))
+  claim found.is_empty() == (each_allows_innocence(puzzle) and nobody_echoes_another(puzzle))
 
   prove each_allows_innocence(puzzle) == every speaker: Suspect {
     not has_flaw(puzzle, :confession(speaker)) and not has_flaw(puzzle, :never_true(speaker))
   }
 
-  prove nobody_repeats_another(puzzle) == every earlier: Suspect {
+  prove nobody_echoes_another(puzzle) == every earlier: Suspect {
     every later: Suspect { not has_flaw(puzzle, :echo(earlier, later)) }
   }
 
@@ -119,7 +118,7 @@ fn own_flaw(puzzle: Puzzle, speaker: Suspect) -> Flaw? {
   :never_true(speaker)
 }
 
-fn say_the_same(puzzle: Puzzle, earlier: Suspect, later: Suspect) -> Bool {
+fn is_echo(puzzle: Puzzle, earlier: Suspect, later: Suspect) -> Bool {
   require earlier < later < puzzle.statements.size
   claim result == has_flaw(puzzle, :echo(earlier, later))
 

@@ -5,7 +5,7 @@ import system
 import ./draft { parse_draft }
 import ./edition { Edition, Recipe, Seed, draft_edition, make_edition }
 import ./filling { NoFilling }
-import ./flaws { Flaw, each_allows_innocence, flaws, nobody_repeats_another }
+import ./flaws { Flaw, each_allows_innocence, flaws, nobody_echoes_another }
 import ./plain_text { answer_line, plain_text }
 import ./puzzle { LiarCount, SuspectCount }
 import ./soundness { Unsound }
@@ -44,7 +44,7 @@ fn choose_edition(options: Options) -> Edition {
   claim result.key.solution.puzzle.statements.size == (options.suspects else usual_suspects)
   claim result.key.solution.puzzle.liar_count == (options.liars else usual_liars)
   claim if options.seed is none { each_allows_innocence(result.key.solution.puzzle) }
-  claim if options.seed is none { nobody_repeats_another(result.key.solution.puzzle) }
+  claim if options.seed is none { nobody_echoes_another(result.key.solution.puzzle) }
 
   suspect_count = options.suspects else usual_suspects
   liar_count = options.liars else usual_liars
@@ -150,9 +150,9 @@ fn warning(edition: Edition, flaw: Flaw, options: Options) -> Text {
 }
 
 fn warn_of_flaws(edition: Edition, options: Options) {
-  // It warns just when someone confesses, says what can never be true or repeats another.
+  // It warns just when someone confesses, says what can never be true or echoes another.
   claim if each_allows_innocence(edition.key.puzzle())
-      and nobody_repeats_another(edition.key.puzzle()) {
+      and nobody_echoes_another(edition.key.puzzle()) {
     io.print_error never called
   } else {
     io.print_error called

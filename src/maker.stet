@@ -1,4 +1,6 @@
 // Makes a puzzle by drawing statements at random until they have one answer and a good key.
+// It judges statements by their words and not their meaning, so a few of its puzzles have flaws. It
+// can't be made stricter without changing what some printed case numbers make.
 import random { Rng }
 import ./key { Key, explain }
 import ./puzzle { Connective, Fact, LiarCount, Puzzle, Quality, Statement, Suspect, SuspectCount }
@@ -79,7 +81,8 @@ fn draw_fact(edit rng: Rng, count: SuspectCount) -> Fact {
 }
 
 fn sounds_natural(statement: Statement, speaker: Suspect) -> Bool {
-  // Nobody confesses, and a remark on one's own honesty is empty or a paradox.
+  // Speakers may only say of themselves that they're innocent, since a remark on one's own honesty
+  // is empty or a paradox. They can still confess by clearing everyone else, as in case 32-3-1.
   if statement.parts().any(fact => fact.about == speaker and fact.quality != :innocent) {
     return false
   }
@@ -106,10 +109,12 @@ fn is_lively(puzzle: Puzzle) -> Bool {
     and remarks.count(fact => not fact.quality.is_about_honesty) >= puzzle.size() - 1
     and puzzle.suspects().all(suspect => remarks.any(fact => fact.about == suspect))
     and remarks.all(fact => remarks.count(other => other == fact) <= 2)
-    and not has_repeats(puzzle.statements)
+    and not has_identical_statements(puzzle.statements)
 }
 
-fn has_repeats(statements: [Statement]) -> Bool { Set.of(statements).size < statements.size }
+fn has_identical_statements(statements: [Statement]) -> Bool {
+  Set.of(statements).size < statements.size
+}
 
 // The title's question has an answer, and the eliminations use every clue.
 fn is_worth_printing(key: Key) -> Bool {

@@ -27,14 +27,6 @@ test "every hand of forms can be filled, so that making a puzzle always ends" {
   }
 }
 
-test "four suspects use a plain statement, and, or and if" {
-  statements = key_for(each(0..10), 4, 2).puzzle().statements
-  expect statements.any(statement => statement is :plain(_))
-  expect statements.any(statement => statement is :joined(_, :both, _))
-  expect statements.any(statement => statement is :joined(_, :one_or_both | :one_not_both, _))
-  expect statements.any(statement => statement is :joined(_, :if_then, _))
-}
-
 fn key_of_each_size() -> Key {
   suspect_count = each(min_suspects..=max_suspects)
   key_for(each(0..20), suspect_count, each(1..suspect_count))
@@ -52,7 +44,7 @@ test "every size has a plain statement, and as many of and, or and if as it has 
   expect has_word.count(has => has) == if statements.size == 3 { 2 } else { 3 }
 }
 
-test "everyone is mentioned, and says something new that isn't a confession or about their honesty" {
+test "everyone is mentioned, has words of their own, and says of themselves only that they're innocent" {
   statements = key_of_each_size().puzzle().statements
   for speaker, statement in statements {
     expect statements.any(other => other.parts().any(fact => fact.about == speaker))
@@ -80,7 +72,7 @@ test "a year of puzzles has no repeats, and spreads the guilt around" {
   }
 }
 
-test "nobody confesses, talks about their own honesty or says something empty" {
+test "nobody says that they ate the cake, talks about their own honesty or says something empty" {
   expect sounds_natural(:plain(innocent(ada)), ada)
   expect not sounds_natural(:plain(each(guilty(ada), lying(ada), truthful(ada))), ada)
   expect not sounds_natural(:joined(guilty(ben), :if_then, innocent(cleo)), ada)
