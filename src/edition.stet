@@ -9,7 +9,7 @@ import ./maker { make_key }
 import ./portrait { Look, looks_of_cast, make_looks }
 import ./puzzle { LiarCount, SuspectCount }
 import ./puzzle_page { puzzle_page }
-import ./soundness { has_one_culprit }
+import ./soundness { Unsound, has_one_culprit }
 import ./story { Story, make_story }
 import ./wording { case_text }
 
@@ -49,6 +49,9 @@ pub proof fn the_cast_ignores_the_puzzle(one: Recipe, other: Recipe) {
   }
 }
 
+// It's worded here, where the suspects' names are known.
+pub data UnsoundDraft { message: Text }
+
 // The seed only chooses the statements that the draft leaves blank.
 pub fn draft_edition(draft: Draft, seed: Seed) -> Edition {
   claim if succeeds {
@@ -58,7 +61,10 @@ pub fn draft_edition(draft: Draft, seed: Seed) -> Edition {
   claim if succeeds { has_one_culprit(result.key.puzzle()) }
 
   var rng = random.new(seed)
-  key = draft_key(edit rng, draft)
+  key = draft_key(edit rng, draft) catch Unsound(reason) {
+    fail UnsoundDraft { message: reason.message(draft.story) }
+  }
+
   Edition {
     case_number: "own-{crc32(0, case_text(draft.story, key.puzzle())).hex(8)}",
     story: draft.story,

@@ -2,13 +2,12 @@
 import cli
 import io
 import system
-import ./draft { parse_draft }
-import ./edition { Edition, Recipe, Seed, draft_edition, make_edition }
+import ./draft { Draft, Mistake, parse_draft }
+import ./edition { Edition, Recipe, Seed, UnsoundDraft, draft_edition, make_edition }
 import ./filling { NoFilling }
 import ./flaws { Flaw, each_allows_innocence, flaws, nobody_echoes_another }
 import ./plain_text { answer_line, plain_text }
 import ./puzzle { LiarCount, SuspectCount }
-import ./soundness { Unsound }
 import ./svg { Misfit }
 
 const usual_suspects = 4
@@ -55,40 +54,36 @@ fn choose_edition(options: Options) -> Edition {
   }
 }
 
-type Refusal { exit_code: u8, message: Text }
+fn needs_fresh_seed(draft: Draft, options: Options) -> Bool {
+  options.seed is none and draft.statements.has(none)
+}
 
-// Also returns the seed that filled the blanks, if that was drawn afresh.
-fn read_edition(path: Path, options: Options) -> (Edition, Seed?) {
+type SeedNeeded {}
+
+const seed_needed: Text = "the draft has a “?”, so --answer needs the --seed that filled it, "
+  + "or type the printed statement over each “?”"
+
+fn filling_seed(draft: Draft, options: Options) -> Seed {
+  if options.answer and needs_fresh_seed(draft, options) { fail SeedNeeded {} }
+
+  options.seed else Random.below(fresh_seeds)
+}
+
+fn publish_draft(draft: Draft, options: Options) {
   // --answer never fills a blank afresh, which would answer a puzzle that nobody has seen.
   claim before draft_edition(given, seed) {
     if options.answer and given.statements.has(none) { options.seed == seed }
   }
 
-  file = io.read(path)
-  draft = parse_draft(file) catch mistake {
-    fail Refusal { exit_code: 2, message: mistake.message() }
-  }
+  seed = filling_seed(draft, options)
+  edition = draft_edition(draft, seed)
+  publish(edition, options)
+  if needs_fresh_seed(draft, options) { show_seed(edition, seed) }
+}
 
-  fills_afresh = options.seed is none and draft.statements.has(none)
-  if options.answer and fills_afresh {
-    fail Refusal {
-      exit_code: 2,
-      message: "the draft has a “?”, so --answer needs the --seed that filled it, "
-        + "or type the printed statement over each “?”",
-    }
-  }
-
-  seed = options.seed else Random.below(fresh_seeds)
-  edition = draft_edition(draft, seed) catch e {
-    message = match e {
-      Unsound(reason) => reason.message(draft.story)
-      NoFilling(_) => "found no statements that work"
-    }
-
-    fail Refusal { exit_code: 3, message }
-  }
-
-  (edition, if fills_afresh { seed } else { none })
+fn publish(edition: Edition, options: Options) {
+  deliver(edition, options)
+  warn_of_flaws(edition, options)
 }
 
 // A file's name has the case number in it, so one week's puzzle never replaces another's.
@@ -167,6 +162,18 @@ fn show_seed(edition: Edition, seed: Seed) {
   io.print_error("whodunit: to make case {edition.case_number} again, give --seed {seed}")
 }
 
+fn run() {
+  options = cli.read<Options>("whodunit", prints_help: false) catch stop {
+    if stop.reason != :help { fail stop }
+    return io.write_stdout(stop.help.map(line => "{line}\n").join(""))
+  }
+
+  match options.from {
+    none => publish(choose_edition(options), options)
+    some(file) => publish_draft(parse_draft(io.read(file.path())), options)
+  }
+}
+
 fn refuse(code: u8, message: Str) -> u8 {
   io.report(code, "whodunit: {system.unquoted_line(message)}")
 }
@@ -208,32 +215,17 @@ fn main() -> u8 {
 
   claim after show_seed(_, _) returned _ { result == 0 and io.print_error never called }
 
-  options = cli.read<Options>("whodunit", prints_help: false) catch stop {
-    if stop.reason != :help { return cli.report(stop) }
-    help = stop.help.map(line => "{line}\n").join("")
-    io.write_stdout(help) catch e { return io.report(1, "whodunit: {e}") }
-    return 0
-  }
-
-  (edition, fresh_seed) = match options.from {
-    none => (choose_edition(options), none)
-    some(file) => read_edition(file.path(), options) catch e {
-      return match e {
-        Refusal(refusal) => refuse(refusal.exit_code, refusal.message)
-        io.Error(error) => io.report(1, "whodunit: {error}")
-      }
-    }
-  }
-
-  deliver(edition, options) catch e {
-    return match e {
-      Misfit(misfit) => refuse(2, "{misfit.what} won’t fit on the page")
+  run() catch failure {
+    return match failure {
       io.Error(error) => io.report(1, "whodunit: {error}")
+      cli.Error(error) => cli.report(error)  // This returns 2.
+      Mistake(mistake) => refuse(2, mistake.message())
+      SeedNeeded(_) => refuse(2, seed_needed)
+      Misfit(misfit) => refuse(2, "{misfit.what} won’t fit on the page")
+      UnsoundDraft(unsound) => refuse(3, unsound.message)
+      NoFilling(_) => refuse(3, "found no statements that work")
     }
   }
-
-  warn_of_flaws(edition, options)
-  if fresh_seed is some(seed) { show_seed(edition, seed) }
 
   0
 }

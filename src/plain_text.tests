@@ -1,8 +1,7 @@
 import random { Rng }
 import ./draft { parse_draft }
-import ./edition { Recipe, Seed, draft_edition, make_edition }
+import ./edition { Recipe, Seed, UnsoundDraft, draft_edition, make_edition }
 import ./reader { Objection, Reader, answer_by_hand, read_puzzle }
-import ./soundness { Unsound }
 import ./story { pick }
 
 fn check_text(text: Str) -> Reader {
@@ -250,9 +249,8 @@ fn random_draft(edit rng: Rng, size: Int) -> Text {
 fn check_draft(words: Str) -> Bool {
   reader = read_puzzle(words)
   draft = parse_draft(words)
-  edition = draft_edition(draft, 0) catch Unsound(reason) {
-    expect reason.message(draft.story)
-      == (reader.dead_end() else "the key would need a second guess")
+  edition = draft_edition(draft, 0) catch UnsoundDraft(unsound) {
+    expect unsound.message == (reader.dead_end() else "the key would need a second guess")
     return false
   }
 
