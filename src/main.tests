@@ -1,5 +1,6 @@
 // These tests run the real main on a simulated machine.
 import server/scenarios { CommandResult, power_loss, read_file, run_command, write_file }
+import ./puzzle { LiarCount, SuspectCount }
 import ./reader { answer_by_hand, read_puzzle }
 
 fn with_tool(scene: fn()) { scenarios.run(main, autostart: false, scene) }
