@@ -80,41 +80,10 @@ fn refuse(code: u8, message: Str) -> u8 {
 }
 
 fn main() -> u8 {
-  // What `deliver` claims holds for the whole run.
-  claim never uses files except [deliver, io.read]
-  claim before deliver(_, given) { cli.read<Options> returned given }
-
-  // cli never prints the help itself, since that would end the program on the spot if it failed.
-  claim never uses Console except [io.write_stdout, cli.read, cli.report]
-  claim before cli.read<Options>(prints_help: prints) { not prints }
-  claim before cli.report(stop) { stop.reason != :help }
-
-  // A puzzle's flaws are warned of just when it has been delivered.
-  claim never uses io.print_error except [warn_of_flaws, show_seed]
-  claim before warn_of_flaws(warned_of, _) { deliver(warned_of) returned _ }
-  claim after deliver(delivered, _) returned _ { warn_of_flaws(delivered) called }
-
-  // Whoever gets a filled puzzle knows the seed that filled it: they gave it, or they're told it.
-  claim after cli.read<Options> returned given {
-    after draft_edition(draft, seed) returned filled {
-      if result == 0 and draft.statements.has(none) and given.seed != seed {
-        io.print_error(
-          "whodunit: to make case {filled.case_number} again, give --seed {seed}"
-        ) called
-      }
-    }
-  }
-
-  // No other run shows a seed. It's the seed of the puzzle that was delivered, and it comes last.
-  claim before show_seed(shown, seed) {
-    deliver(shown) returned _
-      and (any cli.read<Options> returned given { given.seed is none })
-      and any draft_edition(draft, used) returned filled {
-        draft.statements.has(none) and used == seed and filled == shown
-      }
-  }
-
-  claim after show_seed(_, _) returned _ { result == 0 and io.print_error never called }
+  // These are spelled out below, with the rest of what a whole run promises.
+  claim every_delivery_is_checked_for_flaws()
+  claim if result == 0 { every_filling_has_a_known_seed() }
+  claim any_shown_seed_ends_the_run(result)
 
   run() catch failure {
     return match failure {
@@ -129,4 +98,49 @@ fn main() -> u8 {
   }
 
   0
+}
+
+// Promise: --text and --answer save nothing, and nor do words that won't fit.
+// `deliver` claims that, so it has to be the only way to save, and get the user's own options.
+claim never uses files except [deliver, io.read]
+claim before deliver(_, given) { cli.read<Options> returned given }
+
+// Promise: a failure to print, even the help, is left for main to report.
+// Any other way to print, such as cli's own, would end the program on the spot.
+claim never uses Console except [io.write_stdout, cli.read, cli.report]
+claim before cli.read<Options>(prints_help: prints) { not prints }
+claim before cli.report(stop) { stop.reason != :help }
+
+// Promise: a puzzle's flaws are warned of just when it has been delivered.
+claim never uses io.print_error except [warn_of_flaws, show_seed]
+claim before warn_of_flaws(warned_of, _) { deliver(warned_of) returned _ }
+
+spec fn every_delivery_is_checked_for_flaws() -> Bool {
+  after deliver(delivered, _) returned _ { warn_of_flaws(delivered) called }
+}
+
+// Promise: whoever gets a filled puzzle knows the seed that filled it. They gave it or are told it.
+spec fn every_filling_has_a_known_seed() -> Bool {
+  after cli.read<Options> returned given {
+    after draft_edition(draft, seed) returned filled {
+      if draft.statements.has(none) and given.seed != seed {
+        io.print_error(
+          "whodunit: to make case {filled.case_number} again, give --seed {seed}"
+        ) called
+      }
+    }
+  }
+}
+
+// Promise: no other run shows a seed. It's the delivered puzzle's seed, and it comes last.
+claim before show_seed(shown, seed) {
+  deliver(shown) returned _
+    and (any cli.read<Options> returned given { given.seed is none })
+    and any draft_edition(draft, used) returned filled {
+      draft.statements.has(none) and used == seed and filled == shown
+    }
+}
+
+spec fn any_shown_seed_ends_the_run(exit_code: u8) -> Bool {
+  after show_seed(_, _) returned _ { exit_code == 0 and io.print_error never called }
 }
