@@ -2,6 +2,10 @@
 import server/scenarios { CommandResult, power_loss, read_file, run_command, write_file }
 import ./puzzle { LiarCount, SuspectCount }
 import ./reader { answer_by_hand, read_puzzle }
+import ./samples {
+  all_blank, case_number_in, draft_of_three, finished, one_blank, one_confession, one_never_true,
+  readme_draft,
+}
 
 fn with_tool(scene: fn()) { scenarios.run(main, autostart: false, scene) }
 
@@ -28,25 +32,10 @@ test "each run makes a new puzzle, and its case number makes it again" with scen
     first = run_command("--text --suspects 5 --liars 3").stdout
     expect run_command("--text --suspects 5 --liars 3").stdout != first
 
-    case_number = first.lines()[0].words().last() else panic("the title isn't blank")
+    case_number = case_number_in(first)
     [seed, suspects, liars] = case_number.split('-').list() else panic("it has three parts")
     expect run_command("--text --seed {seed} --suspects {suspects} --liars {liars}").stdout == first
   })
-}
-
-// In case 182-5-3, Astrid and Eric both say that Chloe is innocent and Dario is lying.
-test "a new puzzle never has two suspects say the same thing in a different order" {
-  Random.below.answer_next(182)
-  Random.below.answer_next(183)
-  expect choose_edition(Options {
-    suspects: 5,
-    liars: 3,
-    seed: none,
-    from: none,
-    out: none,
-    text: false,
-    answer: false,
-  }).case_number == "183-5-3"
 }
 
 // Returns the case number of a run whose first fresh seed is this one, and whose second is 1.
@@ -64,6 +53,11 @@ fn case_made_after(seed: Seed, suspects: SuspectCount, liars: LiarCount) -> Text
   }).case_number
 }
 
+// In case 182-5-3, Astrid and Eric both say that Chloe is innocent and Dario is lying.
+test "a new puzzle never has two suspects say the same thing in a different order" {
+  expect case_made_after(182, 5, 3) == "1-5-3"
+}
+
 test "a new puzzle never has two suspects say the same thing in other words" {
   // "If Esme ate the cake, then Celia is telling the truth", and Esme's
   // "If Celia is lying, then I didn't eat the cake"
@@ -78,7 +72,7 @@ test "in a new puzzle, nobody confesses by clearing everyone else" {
   expect case_made_after(32, 3, 1) == "1-3-1"
 }
 
-test "a case that was printed with an echo can still be made again" with scenarios {
+test "a seed that's given makes its case, even if that has an echo" with scenarios {
   with_tool(() => {
     text = run_command("--text --seed 182 --suspects 5 --liars 3").stdout
     expect text.contains("Astrid: “Chloe didn’t eat the cake, and Dario is lying.”")
@@ -90,7 +84,7 @@ fn warning_line(case_number: Str, flaw: Str) -> Text {
   "whodunit: warning: in case {case_number}, {flaw}; try another seed\n"
 }
 
-test "a flawed case is printed as it always was, with a warning" with scenarios {
+test "a flawed case is printed unchanged, but with a warning" with scenarios {
   (arguments, text, case_number, flaw) = each(
     ("--seed 32 --suspects 3 --liars 1", case_32_3_1, "32-3-1", "Barry confesses"),
     ("--seed 5 --suspects 5", case_5_5_2, "5-5-2", "Dora and Edith say the same thing"),
@@ -103,7 +97,7 @@ test "a flawed case is printed as it always was, with a warning" with scenarios 
   })
 }
 
-test "a flawed case is saved as it always was, with a warning" with scenarios {
+test "a flawed case is saved unchanged, but with a warning" with scenarios {
   edition = make_edition(Recipe { seed: 47, suspect_count: 4, liar_count: 1 })
   with_tool(() => {
     expect run_command("--seed 47 --liars 1 --out week") == CommandResult {
@@ -260,11 +254,6 @@ fn run_draft(draft: Str, arguments: Str) -> CommandResult {
   run_command("--from draft.txt {arguments}")
 }
 
-fn draft_of_three(lineup: Str) -> Text {
-  "The cake was gone by noon.\n"
-    + "Exactly one suspect ate the cake. Exactly one of the three is lying.\n{lineup}\n"
-}
-
 test "a case's text is a draft, which gets a case number of its own" with scenarios {
   text = seed_1.utf8_lossy()
   with_tool(() => {
@@ -305,16 +294,10 @@ test "a draft with a confession is saved, with a warning that has no advice" wit
   })
 }
 
-const never_true_lineup = """
-  Priya: Tom ate the cake, and Zoë ate it.
-  Tom: I didn't eat the cake.
-  Zoë: Priya didn't eat the cake.
-  """
-
 test "a statement that can never be true has a warning of its own" with scenarios {
   arguments = each("--text", "--out week")
   with_tool(() => {
-    result = run_draft(draft_of_three(never_true_lineup), arguments)
+    result = run_draft(draft_of_three(one_never_true), arguments)
     expect result.exit_code == 0
     expect result.stderr
       == "whodunit: warning: in case own-49dfd779, Priya’s statement can never be true\n"
@@ -374,7 +357,7 @@ test "a seed repeats a filling, and without one each run draws afresh" with scen
 }
 
 test "a story that won't fit is refused, except as text" with scenarios {
-  draft = "It was a long day.\n".repeat(100) + draft_of_three("Priya: ?\nTom: ?\nZoë: ?")
+  draft = "It was a long day.\n".repeat(100) + draft_of_three(all_blank)
   with_tool(() => {
     expect run_draft(draft, "--out week")
       == CommandResult { exit_code: 2, stderr: "whodunit: the story won’t fit on the page\n" }
@@ -431,25 +414,17 @@ test "--answer needs no seed for a finished draft, and lists the liars in its or
 
 test "--answer warns of a draft's statement that can never be true" with scenarios {
   with_tool(() => {
-    expect run_draft(draft_of_three(never_true_lineup), "--answer") == CommandResult {
+    expect run_draft(draft_of_three(one_never_true), "--answer") == CommandResult {
       stdout: "Case own-49dfd779: Zoë ate the cake. The liar was Priya.\n",
       stderr: "whodunit: warning: in case own-49dfd779, Priya’s statement can never be true\n",
     }
   })
 }
 
-const draft_with_a_blank = """
-  The cake was meant for Tom's last day.
-  Exactly one suspect ate the cake. Exactly one of the three is lying.
-  Priya (she): If Tom is lying, then Zoë ate the cake.
-  Tom (he): I didn't eat it.
-  Zoë: ?
-  """
-
 test "--answer won't fill a blank without a seed, and says what to do if that's lost"
     with scenarios {
   with_tool(() => {
-    expect run_draft(draft_with_a_blank, "--answer") == CommandResult {
+    expect run_draft(readme_draft(), "--answer") == CommandResult {
       exit_code: 2,
       stderr: "whodunit: the draft has a “?”, so --answer needs the --seed that filled it, "
         + "or type the printed statement over each “?”\n",
@@ -458,7 +433,7 @@ test "--answer won't fill a blank without a seed, and says what to do if that's 
 }
 
 test "--answer fills the blanks as --text did with that seed" with scenarios {
-  draft = each(draft_with_a_blank, draft_of_three("Priya: ?\nTom: ?\nZoë: ?"))
+  draft = each(readme_draft(), draft_of_three(all_blank))
   with_tool(
     () => for seed in 0..20 {
       text = run_draft(draft, "--text --seed {seed}").stdout
@@ -480,7 +455,7 @@ test "--answer refuses a broken or missing draft as --text does" with scenarios 
 test "a draft that's filled without a seed says how to make it again" with scenarios {
   with_tool(() => {
     Random.below.answer_next(1)
-    expect run_draft(draft_with_a_blank, "--out week") == CommandResult {
+    expect run_draft(readme_draft(), "--out week") == CommandResult {
       stdout: "week/case-own-bb913694-puzzle.svg\nweek/case-own-bb913694-key.svg\n",
       stderr: "whodunit: to make case own-bb913694 again, give --seed 1\n",
     }
@@ -489,13 +464,15 @@ test "a draft that's filled without a seed says how to make it again" with scena
 
 // Returns case 1-4-2's text, with a "?" for the statement of each speaker whose bit is set.
 fn seed_1_with_blanks(speakers: Int) -> Text {
-  var lines = seed_1.utf8_lossy().lines().map(line => "{line}")
-  for speaker in 0..4 {
-    edit line = lines[6 + speaker]
-    if ((speakers >> speaker) & 1) == 1 { line = "{line.cut(':').0}: ?" }
+  var draft = seed_1.utf8_lossy()
+  for speaker, name in ["Aiko", "Ben", "Caleb", "Delia"] {
+    if ((speakers >> speaker) & 1) == 0 { continue }
+    line =
+      draft.lines().first_where(line => line.starts_with("{name}: ")) else panic("they all speak")
+    draft = draft.replace(line, "{name}: ?")
   }
 
-  lines.join("\n")
+  draft
 }
 
 fn seed_shown_by(run: CommandResult) -> Str {
@@ -537,7 +514,7 @@ test "the seed is shown after any warnings" with scenarios {
   with_tool(() => {
     Random.below.answer_next(7)
     result = run_draft(draft_of_three("Priya: I ate the cake.\nTom: ?\nZoë: ?"), "--text")
-    case_number = result.stdout.lines()[0].words().last() else panic("the title isn't blank")
+    case_number = case_number_in(result.stdout)
     expect result.exit_code == 0
     expect result.stderr
       == "whodunit: warning: in case {case_number}, Priya confesses\n"
@@ -545,17 +522,10 @@ test "the seed is shown after any warnings" with scenarios {
   })
 }
 
-const finished_lineup = """
-  Exactly one suspect ate the cake. Exactly one of the three is lying.
-  Priya: Tom ate the cake.
-  Tom: I didn't eat the cake.
-  Zoë: Priya didn't eat the cake, and Tom didn't eat it.
-  """
-
 const own_b6db7f5c: [u8] = embed "../test/case-own-b6db7f5c.txt"
 
 test "a first line is a title only if “Case” is followed by a case number" with scenarios {
-  rest = "Or so we thought.\n{finished_lineup}\n"
+  rest = draft_of_three(one_confession, "Or so we thought.")
   with_tool(() => {
     expect run_draft("Which Suspect Is Lying? Case closed.\n{rest}", "--text") == CommandResult {
       stdout: own_b6db7f5c.utf8_lossy(),
@@ -574,7 +544,7 @@ test "a lost quotation mark is reported as that" with scenarios {
   (draft, number) = each(
     (text.replace("but not both.”", "but not both."), 7),
     (text.replace("Caleb didn’t eat the cake.”", "Caleb didn’t eat the cake."), 10),
-    ("{draft_with_a_blank}\"\n", 5),
+    (readme_draft().replace("Zoë: ?", "Zoë: ?\""), 5),
   )
 
   problem = "a statement needs a quotation mark at both ends or at neither"
@@ -584,23 +554,18 @@ test "a lost quotation mark is reported as that" with scenarios {
   })
 }
 
-// README.md's draft, with other lines before the suspects'.
-fn draft_starting(start: Str) -> Text { "{start}\n{draft_with_a_blank.lines()[2..].join("\n")}\n" }
-
 test "a story isn't blamed for a bad rule" with scenarios {
   story = "Nobody knows exactly who is lying."
-  (draft, error) = each(
+  (rule, end, error) = each(
+    ("One suspect ate the cake. One of the three is lying.", "", "the rule is missing"),
     (
-      draft_starting("{story}\nOne suspect ate the cake. One of the three is lying."),
-      "the rule is missing",
-    ),
-    (
-      draft_starting("{story}\nExactly one of the three is lying.")
-        + "Who ate the cake, and who must be lying?\n",
+      "Exactly one of the three is lying.",
+      "Who ate the cake, and who must be lying?\n",
       "line 2: the rule needs",
     ),
   )
 
+  draft = draft_of_three(one_blank, story, rule) + end
   with_tool(() => {
     result = run_draft(draft, "--text --seed 1")
     expect result.exit_code == 2 and result.stdout == ""
@@ -609,8 +574,7 @@ test "a story isn't blamed for a bad rule" with scenarios {
 }
 
 test "a story that asks the closing question is told so, with its line" with scenarios {
-  rule = draft_with_a_blank.lines()[1]
-  draft = draft_starting("Who ate the cake, and who must be lying? Read on.\n{rule}")
+  draft = draft_of_three(one_blank, "Who ate the cake, and who must be lying? Read on.")
   with_tool(() => {
     expect run_draft(draft, "--text --seed 1") == CommandResult {
       exit_code: 2,
@@ -651,20 +615,19 @@ test "a draft with every kind of flaw warns of each, in order" with scenarios {
 
 const own_ec987b45: [u8] = embed "../test/case-own-ec987b45.txt"
 const question = "Who ate the cake, and who must be lying?"
-const sound_lineup = "Priya: Tom ate the cake.\nTom: Zoë is telling the truth.\nZoë: Priya ate it."
 
 test "a file of several puzzles is read as its first" with scenarios {
-  second =
-    draft_of_three("Al: ?\nBo: ?\nCy: ?").replace("one of the three is", "two of the three are")
+  rule = "Exactly one suspect ate the cake. Exactly two of the three are lying."
+  second = draft_of_three("Al: ?\nBo: ?\nCy: ?", rule: rule)
   with_tool(() => {
-    expect run_draft("\u{feff}{draft_of_three(sound_lineup)}{question}\n{second}", "--text")
+    expect run_draft("\u{feff}{draft_of_three(finished)}{question}\n{second}", "--text")
       == CommandResult { stdout: own_ec987b45.utf8_lossy() }
   })
 }
 
 test "if the first of several puzzles has a bad rule, its closing question is refused"
     with scenarios {
-  second = draft_of_three(sound_lineup)
+  second = draft_of_three(finished)
   first = second.replace("one of the three", "1 of the three")
   with_tool(() => {
     expect run_draft("{first}{question}\n{second}", "--text") == CommandResult {
@@ -685,7 +648,7 @@ test "a mistake in the names is reported before one in an earlier statement" wit
 }
 
 test "quotation marks that curl the wrong way are read as part of the statement" with scenarios {
-  lineup = sound_lineup.replace("Tom ate the cake.", "”Tom ate the cake.“")
+  lineup = finished.replace("Tom ate the cake.", "”Tom ate the cake.“")
   with_tool(() => {
     result = run_draft(draft_of_three(lineup), "--text")
     expect result.exit_code == 2 and result.stdout == ""
@@ -695,7 +658,7 @@ test "quotation marks that curl the wrong way are read as part of the statement"
 
 test "a finished draft whose story won't fit is refused" with scenarios {
   with_tool(() => {
-    expect run_draft("It was a long day.\n".repeat(60) + draft_of_three(sound_lineup), "--out week")
+    expect run_draft("It was a long day.\n".repeat(60) + draft_of_three(finished), "--out week")
       == CommandResult { exit_code: 2, stderr: "whodunit: the story won’t fit on the page\n" }
   })
 }

@@ -2,6 +2,7 @@ import random { Rng }
 import ./draft { parse_draft }
 import ./edition { Recipe, Seed, UnsoundDraft, draft_edition, make_edition }
 import ./reader { Objection, Reader, answer_by_hand, read_puzzle }
+import ./samples { case_number_in, draft_of_three }
 import ./story { pick }
 
 fn check_text(text: Str) -> Reader {
@@ -155,18 +156,13 @@ test "a case reads back as itself, with a new number that it then keeps" {
   recipe = each(recipes_of_every_size())
   text = plain_text(make_edition(recipe))
   again = printed(text)
-  number = again.lines()[0].words().last() else panic("the title isn't blank")
+  number = case_number_in(again)
   expect number.starts_with("own-") and number.size == 12
   expect again == text.replace(recipe.case_number(), number)
   expect printed(again) == again
 }
 
-const three_blanks = """
-  Exactly one suspect ate the cake. Exactly one of the three is lying.
-  If: ?
-  Zoe\u{308} (she): ?
-  NAME: ?
-  """
+const confusing_names = "If: ?\nZoe\u{308} (she): ?\nNAME: ?"
 
 test "any story that's accepted reads back" (choices: List<u8>, words: Text) {
   pieces: List<Text> = [
@@ -186,7 +182,7 @@ test "any story that's accepted reads back" (choices: List<u8>, words: Text) {
   ]
 
   story = choices.map(choice => pieces[Int(choice) % pieces.size]).join(each("", "\n"))
-  draft = parse_draft("{story}\n{three_blanks}") catch _ { return }
+  draft = parse_draft(draft_of_three(confusing_names, story)) catch _ { return }
   text = plain_text(draft_edition(draft, 0))
   expect printed(text, 1) == text
 }
@@ -221,7 +217,8 @@ test "every line before the rule is in the printed story, but for blank lines an
   (start, end) = (each(LineStart.all), each(LineEnd.all))
   lines = [start.words + end.words] + later.map(line => line.0.words + line.1.words) + ["Gone."]
   story = if start.suits_title and end.suits_title { lines[1..] } else { lines[..] }
-  expect printed("\n{lines.join("\n \n")}\n{three_blanks}").lines()[2] == story.join(" ")
+  draft = draft_of_three(confusing_names, "\n" + lines.join("\n \n"))
+  expect printed(draft).lines()[2] == story.join(" ")
 }
 
 // Has any statements that a draft may have, including those that the maker would never write.

@@ -1,4 +1,4 @@
-// Small puzzles that were solved by hand, for the tests of several modules.
+// Small puzzles that were solved by hand, and drafts, for the tests of several modules.
 import ./puzzle { Fact, Puzzle, Suspect }
 import ./story { Person, Story }
 
@@ -40,4 +40,45 @@ pub fn sample_story() -> Story {
     }),
     opening: "The carrot cake was meant for the boss’s birthday. It’s gone.",
   }
+}
+
+pub const rule_of_three = "Exactly one suspect ate the cake. Exactly one of the three is lying."
+
+pub fn draft_of_three(
+  lineup: Str,
+  story: Str = "The cake was gone by noon.",
+  rule: Str = rule_of_three,
+) -> Text {
+  "{story}\n{rule}\n{lineup}\n"
+}
+
+// Each of these lineups makes a puzzle under `rule_of_three`.
+pub const all_blank = "Priya: ?\nTom: ?\nZoë: ?"
+pub const finished = "Priya: Tom ate the cake.\nTom: Zoë is telling the truth.\nZoë: Priya ate it."
+
+pub const one_blank = """
+  Priya (she): If Tom is lying, then Zoë ate the cake.
+  Tom (he): I didn't eat it.
+  Zoë: ?
+  """
+
+pub const one_never_true = """
+  Priya: Tom ate the cake, and Zoë ate it.
+  Tom: I didn't eat the cake.
+  Zoë: Priya didn't eat the cake.
+  """
+
+pub const one_confession = """
+  Priya: Tom ate the cake.
+  Tom: I didn't eat the cake.
+  Zoë: Priya didn't eat the cake, and Tom didn't eat it.
+  """
+
+pub fn readme_draft() -> Text {
+  draft_of_three(one_blank, "The cake was meant for Tom's last day.")
+}
+
+// `text` is what --text prints.
+pub fn case_number_in(text: Str) -> Text {
+  text.lines()[0].words().last() else panic("the title isn't blank")
 }
