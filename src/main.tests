@@ -1,19 +1,27 @@
-// These tests run the real main on a simulated machine.
-import server/scenarios { CommandResult, power_loss, read_file, run_command, write_file }
+// These tests run the real main on a simulated machine. Those of seeds are here, after the helpers
+// that they all share, and each other feature's are in a file such as main_saving.tests.
+import server/scenarios { CommandResult, read_file, run_command, write_file }
 import ./puzzle { LiarCount, SuspectCount }
-import ./reader { answer_by_hand, read_puzzle }
+import ./reader { answer_by_hand }
 import ./samples {
-  all_blank, case_number_in, draft_of_three, finished, one_blank, one_confession, one_never_true,
-  readme_draft,
+  all_blank, case_number_in, draft_of_three, finished, one_blank, one_confession, readme_draft,
+}
+import ./wording { question }
+
+pub fn with_tool(scene: fn()) { scenarios.run(main, autostart: false, scene) }
+
+pub fn run_draft(draft: Str, arguments: Str) -> CommandResult {
+  write_file("draft.txt", draft)
+  run_command("--from draft.txt {arguments}")
 }
 
-fn with_tool(scene: fn()) { scenarios.run(main, autostart: false, scene) }
+pub fn warning_line(case_number: Str, flaw: Str) -> Text {
+  "whodunit: warning: in case {case_number}, {flaw}; try another seed\n"
+}
 
-const seed_1: [u8] = embed "../test/seed-1.txt"
+pub const seed_1: [u8] = embed "../test/seed-1.txt"
 const case_31_4_2: [u8] = embed "../test/case-31-4-2.txt"
 const case_11_3_2: [u8] = embed "../test/case-11-3-2.txt"
-const case_32_3_1: [u8] = embed "../test/case-32-3-1.txt"
-const case_5_5_2: [u8] = embed "../test/case-5-5-2.txt"
 
 test "a seed always makes the same puzzle" with scenarios {
   (arguments, text) = each(
@@ -24,6 +32,27 @@ test "a seed always makes the same puzzle" with scenarios {
 
   with_tool(() => {
     expect run_command("--text {arguments}").stdout.bytes == text
+  })
+}
+
+test "a seed that's given makes its case, even if that has an echo" with scenarios {
+  with_tool(() => {
+    text = run_command("--text --seed 182 --suspects 5 --liars 3").stdout
+    expect text.contains("Astrid: “Chloe didn’t eat the cake, and Dario is lying.”")
+    expect text.contains("Eric: “Dario is lying, and Chloe didn’t eat the cake.”")
+  })
+}
+
+// In case 31-4-2, the clues don't settle whether Bilal or Delia lies.
+test "a key that can't name every liar doesn't promise to, in its text or on its page"
+    with scenarios {
+  with_tool(() => {
+    closing = "That leaves Chen. Now some of the liars can be named."
+    expect run_command("--seed 31 --text").stdout.contains("\n{closing}\n")
+
+    expect run_command("--seed 31").exit_code == 0
+    key = read_file("case-31-4-2-key.svg") else panic("it wasn't saved")
+    expect key.contains(">{closing}<")
   })
 }
 
@@ -72,87 +101,6 @@ test "in a new puzzle, nobody confesses by clearing everyone else" {
   expect case_made_after(32, 3, 1) == "1-3-1"
 }
 
-test "a seed that's given makes its case, even if that has an echo" with scenarios {
-  with_tool(() => {
-    text = run_command("--text --seed 182 --suspects 5 --liars 3").stdout
-    expect text.contains("Astrid: “Chloe didn’t eat the cake, and Dario is lying.”")
-    expect text.contains("Eric: “Dario is lying, and Chloe didn’t eat the cake.”")
-  })
-}
-
-fn warning_line(case_number: Str, flaw: Str) -> Text {
-  "whodunit: warning: in case {case_number}, {flaw}; try another seed\n"
-}
-
-test "a flawed case is printed unchanged, but with a warning" with scenarios {
-  (arguments, text, case_number, flaw) = each(
-    ("--seed 32 --suspects 3 --liars 1", case_32_3_1, "32-3-1", "Barry confesses"),
-    ("--seed 5 --suspects 5", case_5_5_2, "5-5-2", "Dora and Edith say the same thing"),
-  )
-
-  with_tool(() => {
-    result = run_command("{arguments} --text")
-    expect result.exit_code == 0 and result.stdout.bytes == text
-    expect result.stderr == warning_line(case_number, flaw)
-  })
-}
-
-test "a flawed case is saved unchanged, but with a warning" with scenarios {
-  edition = make_edition(Recipe { seed: 47, suspect_count: 4, liar_count: 1 })
-  with_tool(() => {
-    expect run_command("--seed 47 --liars 1 --out week") == CommandResult {
-      stdout: "week/case-47-4-1-puzzle.svg\nweek/case-47-4-1-key.svg\n",
-      stderr: warning_line("47-4-1", "Astrid and Diego say the same thing"),
-    }
-
-    expect read_file("week/case-47-4-1-puzzle.svg") == edition.puzzle_svg()
-    expect read_file("week/case-47-4-1-key.svg") == edition.key_svg()
-  })
-}
-
-// Checks that a run warns of just the flaws that a reader finds in its words, and counts them.
-fn check_warnings(seed: Seed, suspects: SuspectCount, liars: LiarCount) -> Int {
-  result = run_command("--text --seed {seed} --suspects {suspects} --liars {liars}")
-  complaints = read_puzzle(result.stdout).complaints() catch e { panic("can't read {e.words}") }
-  expect result.exit_code == 0
-  expect result.stderr
-    == complaints.map(flaw => warning_line("{seed}-{suspects}-{liars}", flaw)).join("")
-  complaints.size
-}
-
-test "a year of each size warns of just the flaws that a reader finds" with scenarios {
-  suspects = each(3..=6)
-  liars = each(1..suspects)
-  with_tool(() => for week in 1..=52 { _ = check_warnings(week, suspects, liars) })
-}
-
-test "a case with a confession and an echo warns of both" with scenarios {
-  seed = each(191, 288, 502, 1190)
-  with_tool(() => { expect check_warnings(seed, 3, 2) == 2 })
-}
-
-test "a flawed case that can't be saved gives only its error" with scenarios {
-  with_tool(() => {
-    write_file("case-47-4-1-puzzle.svg/in-the-way", "")
-    result = run_command("--seed 47 --liars 1")
-    expect result.exit_code == 1 and result.stderr.lines().size == 1
-    expect result.stderr.contains("case-47-4-1-puzzle.svg")
-  })
-}
-
-// In case 31-4-2, the clues don't settle whether Bilal or Delia lies.
-test "a key that can't name every liar doesn't promise to, in its text or on its page"
-    with scenarios {
-  with_tool(() => {
-    closing = "That leaves Chen. Now some of the liars can be named."
-    expect run_command("--seed 31 --text").stdout.contains("\n{closing}\n")
-
-    expect run_command("--seed 31").exit_code == 0
-    key = read_file("case-31-4-2-key.svg") else panic("it wasn't saved")
-    expect key.contains(">{closing}<")
-  })
-}
-
 test "an impossible request is refused" with scenarios {
   (arguments, complaint) = each(
     ("--suspects 2", "--suspects"),
@@ -178,81 +126,7 @@ test "an impossible request is refused" with scenarios {
   })
 }
 
-test "saves the pages, and says where" with scenarios {
-  with_tool(() => {
-    expect run_command("--seed 1 --out week/2")
-      == CommandResult { stdout: "week/2/case-1-4-2-puzzle.svg\nweek/2/case-1-4-2-key.svg\n" }
-    page = read_file("week/2/case-1-4-2-puzzle.svg") else panic("it wasn't saved")
-    expect page.contains(">Caleb didn’t eat the cake.<")
-    expect page.contains("Exactly two of the four are lying.")
-    expect not page.contains("Ben ate the cake.")
-
-    key = read_file("week/2/case-1-4-2-key.svg") else panic("it wasn't saved")
-    expect key.contains(">Ben ate the cake.<") and key.contains("Aiko and Caleb are lying.")
-  })
-}
-
-test "a page's name has one slash before it, however many the folder's ends with" with scenarios {
-  (folder, printed) = each(("week/", "week/"), ("week//", "week/"), ("/", "/"), ("///", "/"))
-  with_tool(() => {
-    expect run_command("--seed 1 --out {folder}")
-      == CommandResult { stdout: "{printed}case-1-4-2-puzzle.svg\n{printed}case-1-4-2-key.svg\n" }
-    expect read_file("{printed}case-1-4-2-puzzle.svg") is not none
-    expect read_file("{printed}case-1-4-2-key.svg") is not none
-  })
-}
-
-test "saving again replaces the same case in the current folder, and leaves others alone"
-    with scenarios {
-  with_tool(() => {
-    write_file("case-1-4-2-key.svg", "damaged")
-    write_file("case-1-4-3-key.svg", "last week’s")
-    expect run_command("--seed 1").exit_code == 0
-
-    key = read_file("case-1-4-2-key.svg") else panic("it wasn't saved")
-    expect key.contains(">Ben ate the cake.<")
-    expect read_file("case-1-4-3-key.svg") == "last week’s"
-  })
-}
-
-test "says so if it can't save" with scenarios {
-  with_tool(() => {
-    write_file("taken", "")
-    result = run_command("--out taken")
-    expect result.exit_code == 1 and result.stdout == "" and result.stderr.contains("taken")
-  })
-}
-
-test "if the key can't be saved, there's no puzzle to send to print" with scenarios {
-  with_tool(() => {
-    write_file("case-1-4-2-key.svg/in-the-way", "")
-    result = run_command("--seed 1")
-    expect result.exit_code == 1 and result.stderr.contains("case-1-4-2-key.svg")
-    expect result.stdout == "" and read_file("case-1-4-2-puzzle.svg") is none
-  })
-}
-
-test "whatever fails, a saved puzzle is whole and has its key, and success means both"
-    with scenarios {
-  edition = make_edition(Recipe { seed: 1, suspect_count: 4, liar_count: 2 })
-  with_tool(() => {
-    result = simulate(() => run_command("--seed 1 --out week"))
-    power_loss()
-
-    puzzle_page = read_file("week/case-1-4-2-puzzle.svg")
-    if result.exit_code == 0 or result.stdout != "" or puzzle_page is not none {
-      expect puzzle_page == edition.puzzle_svg()
-      expect read_file("week/case-1-4-2-key.svg") == edition.key_svg()
-    }
-  })
-}
-
 const own_0f1314a0: [u8] = embed "../test/case-own-0f1314a0.txt"
-
-fn run_draft(draft: Str, arguments: Str) -> CommandResult {
-  write_file("draft.txt", draft)
-  run_command("--from draft.txt {arguments}")
-}
 
 test "a case's text is a draft, which gets a case number of its own" with scenarios {
   text = seed_1.utf8_lossy()
@@ -278,29 +152,6 @@ test "a draft is printed in the usual wording, whatever the seed" with scenarios
   with_tool(() => {
     expect run_draft(lines.join("\r\n"), arguments)
       == CommandResult { stdout: own_0f1314a0.utf8_lossy() }
-  })
-}
-
-test "a draft with a confession is saved, with a warning that has no advice" with scenarios {
-  draft = draft_of_three("Priya: I ate the cake.\nTom: Priya is lying.\nZoë: Tom ate the cake.")
-  with_tool(() => {
-    expect run_draft(draft, "--out week") == CommandResult {
-      stdout: "week/case-own-ad97ecee-puzzle.svg\nweek/case-own-ad97ecee-key.svg\n",
-      stderr: "whodunit: warning: in case own-ad97ecee, Priya confesses\n",
-    }
-
-    key = read_file("week/case-own-ad97ecee-key.svg") else panic("it wasn't saved")
-    expect key.contains(">Tom ate the cake.<")
-  })
-}
-
-test "a statement that can never be true has a warning of its own" with scenarios {
-  arguments = each("--text", "--out week")
-  with_tool(() => {
-    result = run_draft(draft_of_three(one_never_true), arguments)
-    expect result.exit_code == 0
-    expect result.stderr
-      == "whodunit: warning: in case own-49dfd779, Priya’s statement can never be true\n"
   })
 }
 
@@ -370,85 +221,6 @@ test "says so if it can't read the draft" with scenarios {
   with_tool(() => {
     result = run_command("--from lost.txt")
     expect result.exit_code == 1 and result.stdout == "" and result.stderr.contains("lost.txt")
-  })
-}
-
-test "--answer prints a seed's answer in one line, with its warnings" with scenarios {
-  with_tool(() => {
-    expect run_command("--seed 1 --answer") == CommandResult {
-      stdout: "Case 1-4-2: Ben ate the cake. The two liars were Aiko and Caleb.\n",
-    }
-
-    expect run_command("--seed 32 --suspects 3 --liars 1 --answer") == CommandResult {
-      stdout: "Case 32-3-1: Barry ate the cake. The liar was Amara.\n",
-      stderr: warning_line("32-3-1", "Barry confesses"),
-    }
-
-    result = run_command("--seed 7 --suspects 6 --liars 5 --answer")
-    expect result.exit_code == 0
-    expect result.stdout
-      == "Case 7-6-5: Emi ate the cake. The five liars were Arjun, Bruno, Chidi, Doug and Emi.\n"
-  })
-}
-
-test "--answer needs no seed for a finished draft, and lists the liars in its order"
-    with scenarios {
-  draft = """
-    The cake was gone by noon.
-    Exactly one suspect ate the cake. Exactly three of the five are lying.
-    Zoë: Either Al ate the cake or José is lying, or both.
-    Tom: Priya didn’t eat the cake.
-    Priya: Either I ate the cake or Zoë ate it, or both.
-    José: Al ate the cake.
-    Al: Either Zoë is lying or Priya is lying, but not both.
-    """
-
-  with_tool(() => {
-    expect run_draft(draft, "--answer") == CommandResult {
-      stdout: "Case own-0c4d9aa2: Priya ate the cake. The three liars were Tom, José and Al.\n",
-    }
-
-    expect run_draft("?\n{draft}", "--answer").exit_code == 0
-  })
-}
-
-test "--answer warns of a draft's statement that can never be true" with scenarios {
-  with_tool(() => {
-    expect run_draft(draft_of_three(one_never_true), "--answer") == CommandResult {
-      stdout: "Case own-49dfd779: Zoë ate the cake. The liar was Priya.\n",
-      stderr: "whodunit: warning: in case own-49dfd779, Priya’s statement can never be true\n",
-    }
-  })
-}
-
-test "--answer won't fill a blank without a seed, and says what to do if that's lost"
-    with scenarios {
-  with_tool(() => {
-    expect run_draft(readme_draft(), "--answer") == CommandResult {
-      exit_code: 2,
-      stderr: "whodunit: the draft has a “?”, so --answer needs the --seed that filled it, "
-        + "or type the printed statement over each “?”\n",
-    }
-  })
-}
-
-test "--answer fills the blanks as --text did with that seed" with scenarios {
-  draft = each(readme_draft(), draft_of_three(all_blank))
-  with_tool(
-    () => for seed in 0..20 {
-      text = run_draft(draft, "--text --seed {seed}").stdout
-      expect run_draft(draft, "--answer --seed {seed}")
-        == CommandResult { stdout: answer_by_hand(text) }
-    }
-  )
-}
-
-test "--answer refuses a broken or missing draft as --text does" with scenarios {
-  draft = draft_of_three("Priya: Tom did it.\nTom: ?\nZoë: ?")
-  with_tool(() => {
-    result = run_draft(draft, "--answer")
-    expect result.exit_code == 2 and result == run_draft(draft, "--text")
-    expect run_command("--from lost.txt --answer") == run_command("--from lost.txt --text")
   })
 }
 
@@ -584,37 +356,7 @@ test "a story that asks the closing question is told so, with its line" with sce
   })
 }
 
-test "--answer says so if the clues don't settle every liar" with scenarios {
-  with_tool(() => {
-    expect run_command("--seed 31 --answer") == CommandResult {
-      stdout: "Case 31-4-2: Chen ate the cake. "
-        + "The two liars included Abe, but the clues don’t settle who else lied.\n",
-    }
-  })
-}
-
-test "a draft with every kind of flaw warns of each, in order" with scenarios {
-  draft = """
-    The cake was gone by noon.
-    Exactly one suspect ate the cake. Exactly three of the four are lying.
-    Priya: Tom ate the cake, and Zoë ate it.
-    Tom: I ate the cake.
-    Zoë: Tom ate it.
-    Al: Priya ate it.
-    """
-
-  with_tool(() => {
-    expect run_draft(draft, "--answer") == CommandResult {
-      stdout: "Case own-bb2297d6: Priya ate the cake. The three liars were Priya, Tom and Zoë.\n",
-      stderr: "whodunit: warning: in case own-bb2297d6, Priya’s statement can never be true\n"
-        + "whodunit: warning: in case own-bb2297d6, Tom confesses\n"
-        + "whodunit: warning: in case own-bb2297d6, Tom and Zoë say the same thing\n",
-    }
-  })
-}
-
 const own_ec987b45: [u8] = embed "../test/case-own-ec987b45.txt"
-const question = "Who ate the cake, and who must be lying?"
 
 test "a file of several puzzles is read as its first" with scenarios {
   rule = "Exactly one suspect ate the cake. Exactly two of the three are lying."
