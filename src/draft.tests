@@ -1,4 +1,6 @@
-import ./samples { guilty, innocent, lying }
+import ./edition { Seed, draft_edition, make_edition }
+import ./plain_text { plain_text }
+import ./samples { case_number_in, draft_of_three, guilty, innocent, lying, recipes_of_every_size }
 
 const sample: List<Text> = [
   "The cake was meant for Tom's last day.",
@@ -225,3 +227,77 @@ test "a quotation mark that curls the wrong way encloses nothing, even with one 
 }
 
 expect error_with(2, sample[1].upper_ascii()).starts_with("the rule is missing")
+
+// Returns what --text prints for a draft.
+pub fn printed(draft: Str, seed: Seed = 0) -> Text {
+  plain_text(draft_edition(parse_draft(draft), seed))
+}
+
+test "a case reads back as itself, with a new number that it then keeps" {
+  recipe = each(recipes_of_every_size())
+  text = plain_text(make_edition(recipe))
+  again = printed(text)
+  number = case_number_in(again)
+  expect number.starts_with("own-") and number.size == 12
+  expect again == text.replace(recipe.case_number(), number)
+  expect printed(again) == again
+}
+
+const confusing_names = "If: ?\nZoe\u{308} (she): ?\nNAME: ?"
+
+test "any story that's accepted reads back" (choices: List<u8>, words: Text) {
+  pieces: List<Text> = [
+    words,
+    " ",
+    "\n",
+    "\r",
+    "\u{c}",
+    "\u{feff}",
+    "\u{a0}",
+    title,
+    " Case 1",
+    "Who ate the cake,",
+    "and who must be lying?",
+    "Exactly one suspect ate the cake.",
+    "Exactly one of the three is lying.",
+  ]
+
+  story = choices.map(choice => pieces[Int(choice) % pieces.size]).join(each("", "\n"))
+  draft = parse_draft(draft_of_three(confusing_names, story)) catch _ { return }
+  text = plain_text(draft_edition(draft, 0))
+  expect printed(text, 1) == text
+}
+
+// A line is a title just if both its start and its end suit one.
+table LineStart | words: Str                            | suits_title: Bool {
+  digit         | "Which Suspect Is Lying? Case 0"      | true
+  own           | "Which Suspect Is Lying? Case own-"   | true
+  word          | "Which Suspect Is Lying? Case closed" | false
+  owner         | "Which Suspect Is Lying? Case owner"  | false
+  capital       | "Which Suspect Is Lying? Case Own-"   | false
+  sign          | "Which Suspect Is Lying? Case #9"     | false
+  no_case       | "Which Suspect Is Lying? 9"           | false
+  no_title      | "Case 9"                              | false
+  half_a_rule   | "Exactly one suspect ate the cake."   | false
+  speech        | "Tom: I ate it."                      | false
+}
+
+table LineEnd     | words: Str    | suits_title: Bool {
+  bare            | ""            | true
+  numbers         | "-4-2"        | true
+  letters         | "b6db."       | true
+  space           | " again"      | false
+  tab             | "\tagain"     | false
+  no_break_space  | "\u{a0}again" | false
+  carriage_return | "\ragain"     | false
+}
+
+test "every line before the rule is in the printed story, but for blank lines and a title" (
+  later: List<(LineStart, LineEnd)>,
+) {
+  (start, end) = (each(LineStart.all), each(LineEnd.all))
+  lines = [start.words + end.words] + later.map(line => line.0.words + line.1.words) + ["Gone."]
+  story = if start.suits_title and end.suits_title { lines[1..] } else { lines[..] }
+  draft = draft_of_three(confusing_names, "\n" + lines.join("\n \n"))
+  expect printed(draft).lines()[2] == story.join(" ")
+}

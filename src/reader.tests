@@ -376,6 +376,14 @@ pub fn Reader.check_key(self, page: Str) {
   @check_answer(paragraphs[paragraphs.size - 1], fitting, shown)
 }
 
+// Checks the key in what --text prints against the puzzle before it.
+pub fn check_text(text: Str) -> Reader {
+  (puzzle_page, some(key_page)) = text.cut_text("\u{c}") else panic("there's no page break")
+  reader = read_puzzle(puzzle_page)
+  reader.check_key(key_page)
+  reader
+}
+
 // Returns the line that the columnist would type under next week's puzzle.
 pub fn answer_by_hand(page: Str) -> Text {
   case_number = page.lines()[0].words().last() else fail Objection { words: page }

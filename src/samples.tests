@@ -1,4 +1,5 @@
-// Small puzzles that were solved by hand, and drafts, for the tests of several modules.
+// Small puzzles that were solved by hand, recipes and drafts, for the tests of several modules.
+import ./edition { Recipe }
 import ./puzzle { Fact, Puzzle, Suspect }
 import ./story { Person, Story }
 
@@ -40,6 +41,17 @@ pub fn sample_story() -> Story {
     }),
     opening: "The carrot cake was meant for the boss’s birthday. It’s gone.",
   }
+}
+
+pub fn recipes_of_every_size() -> List<Recipe> {
+  var recipes = List<Recipe>()
+  for suspect_count in 3..=6 {
+    for liar_count in 1..suspect_count {
+      for seed in 0..10 { recipes.push(Recipe { seed, suspect_count, liar_count }) }
+    }
+  }
+
+  recipes
 }
 
 pub const rule_of_three = "Exactly one suspect ate the cake. Exactly one of the three is lying."
