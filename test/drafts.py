@@ -3,12 +3,12 @@
 # leaves nothing behind, and that the search gives up in time.
 import os
 import resource
-import subprocess
 from pathlib import Path
 
 import layout
 import whos_who
-from drawing import SIZES, read_page
+from drawing import draw
+from program import SIZES, run
 
 NUMBERS = "none one two three four five six".split()
 
@@ -34,18 +34,17 @@ def draft(story, names, liars, statements=()):
     return "\n".join([story, f"Exactly one suspect ate the cake. {rule}", *lineup])
 
 
-def run(words, *options):
+# Saves a draft, and returns the options that read it.
+def from_draft(words):
     Path("draft.txt").write_text(words, encoding="utf-8")
-    command = [os.environ["PROGRAM"], "--from", "draft.txt", *map(str, options)]
-    return subprocess.run(command, capture_output=True, encoding="utf-8")
+    return ["--from", "draft.txt"]
 
 
 # Returns the suspects' faces.
 def check_pages(words, seed):
-    saved = run(words, "--seed", seed)
-    assert saved.returncode == 0, f"{saved.stderr} for {words}"
-    puzzle_page, key_page = map(read_page, saved.stdout.splitlines())
-    puzzle_text, key_text = run(words, "--seed", seed, "--text").stdout.split("\f")
+    options = [*from_draft(words), "--seed", seed]
+    puzzle_page, key_page = draw(*options)
+    puzzle_text, key_text = run(*options, "--text").stdout.split("\f")
     layout.check(puzzle_page)
     layout.check(key_page)
 
@@ -58,8 +57,8 @@ def check_pages(words, seed):
 
 
 def check_refusal(words, code, error):
-    result = run(words, "--out", "refused")
-    assert (result.returncode, result.stdout) == (code, ""), result
+    result = run(*from_draft(words), "--out", "refused", exit_code=code)
+    assert result.stdout == "", result
     assert error in whos_who.only(result.stderr.splitlines()), result
     assert not os.path.exists("refused")
 
@@ -82,11 +81,11 @@ check_refusal(draft("Gone.", CASTS[1][:5] + ["W" * 12], 1), 2, "won’t fit")
 
 novel = draft(f"{ORDINARY_STORY}\n" * 5000, CASTS[0], 3)
 check_refusal(novel, 2, "won’t fit")
-text = run(novel, "--text").stdout
-assert text.count(ORDINARY_STORY) == 5000 and run(text, "--text").stdout == text
+text = run(*from_draft(novel), "--text").stdout
+assert text.count(ORDINARY_STORY) == 5000 and run(*from_draft(text), "--text").stdout == text
 
 files = sorted(os.listdir())
-answer = whos_who.only(run(text, "--answer").stdout.splitlines())
+answer = whos_who.only(run(*from_draft(text), "--answer").stdout.splitlines())
 case_number, culprit = text.splitlines()[0].split()[-1], text.splitlines()[-1].split()[0]
 assert answer.startswith(f"Case {case_number}: {culprit} ate the cake. The three liars "), answer
 assert sorted(os.listdir()) == files, "--answer saved something"

@@ -1,11 +1,9 @@
 # Has the built program save a case, and works out where each thing on its pages is drawn.
-import os
 import re
-import subprocess
 import xml.etree.ElementTree as ElementTree
 from collections import namedtuple
 
-SIZES = [(suspects, liars) for suspects in range(3, 7) for liars in range(1, suspects)]
+from program import run
 
 # In thousandths of the font's size. These are from Liberation Sans itself, and not from the
 # program's own estimates. Helvetica and Arial have the same widths.
@@ -120,12 +118,6 @@ def read_page(path):
     return page
 
 
-def run(seed, suspects, liars, *options):
-    recipe = ["--seed", str(seed), "--suspects", str(suspects), "--liars", str(liars)]
-    command = [os.environ["PROGRAM"], *recipe, *options]
-    return subprocess.run(command, check=True, capture_output=True, encoding="utf-8").stdout
-
-
 # Returns the puzzle's page and the key's.
-def draw(seed, suspects, liars):
-    return [read_page(path) for path in run(seed, suspects, liars).splitlines()]
+def draw(*options):
+    return [read_page(path) for path in run(*options).stdout.splitlines()]

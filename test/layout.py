@@ -3,12 +3,11 @@
 # legible type, and clear of everything else.
 from itertools import combinations, product
 
-from drawing import SIZES, Box, draw
+from drawing import Box, draw
+from program import SEEDS, SIZES, recipe
 
 MARGIN = 45
 SMALLEST_TYPE = 10
-
-SEEDS = [*range(20), 2**63 - 1]
 
 # Out of 2,000 seeds at every size, these have the longest keys, and the longest kinds of answer.
 EXTREMES = [(1254, 6, 3), (1258, 6, 3), (1321, 6, 3), (157, 6, 3), (50, 6, 3), (130, 6, 4)]
@@ -45,9 +44,9 @@ def check(page):
 
 
 if __name__ == "__main__":
-    for recipe in [(seed, *size) for seed in SEEDS for size in SIZES] + EXTREMES:
-        for page in draw(*recipe):
+    for case in [(seed, *size) for seed in SEEDS for size in SIZES] + EXTREMES:
+        for page in draw(*recipe(*case)):
             try:
                 check(page)
             except AssertionError as error:
-                raise SystemExit(f"case {recipe}: {error}")
+                raise SystemExit(f"case {case}: {error}")

@@ -1,16 +1,9 @@
 #!/usr/bin/env python3
 # Checks that the built program's pages are well-formed SVG, and that they say the same as its plain
 # text, which src/plain_text.tests solves and checks.
-import os
-import subprocess
 import xml.etree.ElementTree as ElementTree
 
-LARGEST_SEED = 2**63 - 1
-
-
-def run(*arguments):
-    command = [os.environ["PROGRAM"], *map(str, arguments)]
-    return subprocess.run(command, check=True, capture_output=True, encoding="utf-8").stdout
+from program import LARGEST_SEED, recipe, run
 
 
 def without_quotes(text):
@@ -31,9 +24,9 @@ def expect_in_order(lines, page):
 
 
 def check(seed, suspects, liars):
-    recipe = ["--seed", seed, "--suspects", suspects, "--liars", liars]
-    puzzle_page, key_page = map(words_on, run(*recipe).splitlines())
-    puzzle_text, key_text = run(*recipe, "--text").split("\f")
+    options = recipe(seed, suspects, liars)
+    puzzle_page, key_page = map(words_on, run(*options).stdout.splitlines())
+    puzzle_text, key_text = run(*options, "--text").stdout.split("\f")
 
     # The pages put a speaker's name beside their words, with no colon.
     puzzle_lines = puzzle_text.replace(": “", " “").splitlines()[1:]

@@ -6,9 +6,8 @@ import re
 import xml.etree.ElementTree as ElementTree
 from collections import namedtuple
 
-from drawing import draw, run
-
-SEEDS = [*range(20), 2**63 - 1]
+from drawing import draw
+from program import SEEDS, recipe, run
 
 # How far the tip of a bubble's tail may be from its speaker's portrait.
 TAIL_GAP = 12
@@ -116,8 +115,8 @@ def scenery(page):
 def check(seed, suspects):
     sceneries, culprits = [], set()
     for liars in range(1, suspects):
-        puzzle_page, key_page = draw(seed, suspects, liars)
-        puzzle_text, key_text = run(seed, suspects, liars, "--text").split("\f")
+        puzzle_page, key_page = draw(*recipe(seed, suspects, liars))
+        puzzle_text, key_text = run(*recipe(seed, suspects, liars), "--text").stdout.split("\f")
         lineup = read_lineup(puzzle_page)
         check_puzzle_page(puzzle_page, lineup, puzzle_text)
         check_key_page(key_page, lineup, key_text)

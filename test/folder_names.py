@@ -2,8 +2,9 @@
 # Checks that the names that the built program prints lead to its pages, and that each is the folder
 # byte for byte, one slash and the file's name.
 import os
-import subprocess
 from itertools import product
+
+from program import run
 
 # Each byte that a name can hold, then real characters, ones that are cut short, overlong or half of
 # a surrogate pair, and the character that stands for the byte E9 inside the program.
@@ -16,8 +17,7 @@ FOLDERS = [b"caf" + piece for piece in PIECES] + [
 ]
 
 for folder, slashes in product(FOLDERS, [b"", b"/", b"///"]):
-    command = [os.environ["PROGRAM"], "--seed", "1", "--out", folder + slashes]
-    printed = subprocess.run(command, check=True, capture_output=True).stdout
+    printed = run("--seed", 1, "--out", folder + slashes, encoding=None).stdout
     pages = [folder + b"/case-1-4-2-puzzle.svg", folder + b"/case-1-4-2-key.svg"]
     assert printed == b"\n".join(pages) + b"\n", f"--out {folder + slashes} printed {printed}"
     for page in pages:
