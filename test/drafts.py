@@ -6,8 +6,9 @@ import resource
 from pathlib import Path
 
 import layout
+import pages
 import whos_who
-from drawing import draw
+from drawing import make_case
 from program import SIZES, run
 
 NUMBERS = "none one two three four five six".split()
@@ -42,17 +43,13 @@ def from_draft(words):
 
 # Returns the suspects' faces.
 def check_pages(words, seed):
-    options = [*from_draft(words), "--seed", seed]
-    puzzle_page, key_page = draw(*options)
-    puzzle_text, key_text = run(*options, "--text").stdout.split("\f")
-    layout.check(puzzle_page)
-    layout.check(key_page)
+    case = make_case(*from_draft(words), "--seed", seed)
+    pages.check(case)
+    layout.check(case.puzzle_page)
+    layout.check(case.key_page)
+    whos_who.check(case)
 
-    lineup = whos_who.read_lineup(puzzle_page)
-    whos_who.check_puzzle_page(puzzle_page, lineup, puzzle_text)
-    whos_who.check_key_page(key_page, lineup, key_text)
-    reasoning = " ".join(key_text.split("\n\n", 1)[1].split())
-    assert whos_who.words_in(key_page, key_page.box).endswith(reasoning), "the key has other words"
+    lineup = whos_who.read_lineup(case.puzzle_page)
     return [whos_who.face(suspect.portrait) for suspect in lineup.values()]
 
 

@@ -5,6 +5,8 @@ from collections import namedtuple
 
 from program import run
 
+SVG = "{http://www.w3.org/2000/svg}"
+
 # In thousandths of the font's size. These are from Liberation Sans itself, and not from the
 # program's own estimates. Helvetica and Arial have the same widths.
 WIDTHS = {
@@ -44,6 +46,9 @@ Panel = namedtuple("Panel", "box color")
 Picture = namedtuple("Picture", "box element")
 Bubble = namedtuple("Bubble", "box tip color")
 Page = namedtuple("Page", "box labels panels pictures bubbles")
+Case = namedtuple("Case", "number speeches puzzle_page key_page puzzle_text key_text")
+
+SPEECH = re.compile(r"^(\w+): “(.*)”$", re.MULTILINE)
 
 
 def numbers(text):
@@ -99,10 +104,11 @@ def read_bubble(element):
 
 def read_page(path):
     root = ElementTree.parse(path).getroot()
+    assert root.tag == f"{SVG}svg", f"{path} isn't SVG"
     page = Page(Box(*numbers(root.get("viewBox"))), [], [], [], [])
     _title, _paper, *elements = root
     for element in elements:
-        tag = element.tag.split("}")[1]
+        tag = element.tag.removeprefix(SVG)
         if tag == "text":
             page.labels.append(read_label(element))
         elif tag == "rect":
@@ -121,3 +127,10 @@ def read_page(path):
 # Returns the puzzle's page and the key's.
 def draw(*options):
     return [read_page(path) for path in run(*options).stdout.splitlines()]
+
+
+# Makes the same case as pages and as text. `speeches` has each speaker's words in the text.
+def make_case(*options):
+    puzzle_text, key_text = run(*options, "--text").stdout.split("\f")
+    number = puzzle_text.splitlines()[0].split()[-1]
+    return Case(number, dict(SPEECH.findall(puzzle_text)), *draw(*options), puzzle_text, key_text)

@@ -1,45 +1,39 @@
 #!/usr/bin/env python3
-# Checks that the built program's pages are well-formed SVG, and that they say the same as its plain
-# text, which src/plain_text.tests solves and checks.
-import xml.etree.ElementTree as ElementTree
-
-from program import LARGEST_SEED, recipe, run
-
-
-def without_quotes(text):
-    return " ".join(text.replace("“", "").replace("”", "").split())
+# Checks that the built program's pages are well-formed SVG, and that they have just the words of its
+# plain text, which src/plain_text.tests solves and checks. Where the words go is whos_who.py's job.
+from drawing import SPEECH, SVG, make_case
+from program import SEEDS, SIZES, recipe
 
 
-def words_on(path):
-    labels = ElementTree.parse(path).iter("{http://www.w3.org/2000/svg}text")
-    return without_quotes(" ".join(label.text for label in labels))
+def expect_words(page, lines):
+    words = " ".join(label.words for label in page.labels)
+    expected = " ".join(line.strip() for line in lines if line)
+    assert words == expected, f"the page says {words!r}, and not {expected!r}"
+
+    # The cake's picture has a question mark.
+    in_pictures = [each.text for picture in page.pictures for each in picture.element.iter(f"{SVG}text")]
+    assert set(in_pictures) <= {"?"}, f"the pictures say {in_pictures}"
 
 
-def expect_in_order(lines, page):
-    at = 0
-    for line in filter(None, map(without_quotes, lines)):
-        at = page.find(line, at)
-        assert at >= 0, f"{line!r} is missing from {page!r}"
-        at += len(line)
+def check(case):
+    heading, *lines = filter(None, case.puzzle_text.splitlines())
+    title = heading.removesuffix(f" Case {case.number}")
+    masthead = f"THE OFFICE CAKE MYSTERY · CASE {case.number}"
+
+    # A speaker's name is beside their words, with no colon. A bubble needs no quotation marks.
+    unquoted = [SPEECH.sub(r"\1 \2", line) for line in lines]
+    expect_words(case.puzzle_page, [masthead, title, *unquoted])
+    assert "Suppose" not in case.puzzle_text and "That leaves" not in case.puzzle_text
+
+    _story, rule, *_ = lines
+    speeches = [f"{name} “{said}”" for name, said in case.speeches.items()]
+    _heading, *reasoning = case.key_text.strip().splitlines()
+    expect_words(case.key_page, [masthead, "The Key", rule, *speeches, *reasoning])
 
 
-def check(seed, suspects, liars):
-    options = recipe(seed, suspects, liars)
-    puzzle_page, key_page = map(words_on, run(*options).stdout.splitlines())
-    puzzle_text, key_text = run(*options, "--text").stdout.split("\f")
-
-    # The pages put a speaker's name beside their words, with no colon.
-    puzzle_lines = puzzle_text.replace(": “", " “").splitlines()[1:]
-    key_lines = key_text.strip().splitlines()[1:]
-    speeches = [line for line in puzzle_lines if line.endswith(".”")]
-    assert len(speeches) == suspects
-
-    expect_in_order([f"CASE {seed}-{suspects}-{liars}"] + puzzle_lines, puzzle_page)
-    expect_in_order([f"CASE {seed}-{suspects}-{liars}"] + speeches + key_lines, key_page)
-    assert "Suppose" not in puzzle_page and "That leaves" not in puzzle_page
-
-
-for suspects in range(3, 7):
-    for liars in range(1, suspects):
-        for seed in [0, 1, 2, 3, LARGEST_SEED]:
-            check(seed, suspects, liars)
+if __name__ == "__main__":
+    for suspects, liars in SIZES:
+        for seed in SEEDS:
+            case = make_case(*recipe(seed, suspects, liars))
+            assert case.number == f"{seed}-{suspects}-{liars}" and len(case.speeches) == suspects
+            check(case)

@@ -1,13 +1,13 @@
 #!/usr/bin/env python3
 # Checks that on the built program's pages, each bubble and each face goes with the right suspect,
-# and that the puzzle's page shows nothing that depends on the answer.
+# and that the picture on the puzzle's page doesn't depend on the answer.
 import math
 import re
 import xml.etree.ElementTree as ElementTree
 from collections import namedtuple
 
-from drawing import draw
-from program import SEEDS, recipe, run
+from drawing import make_case
+from program import SEEDS, recipe
 
 # How far the tip of a bubble's tail may be from its speaker's portrait.
 TAIL_GAP = 12
@@ -66,16 +66,8 @@ def read_lineup(page):
     return lineup
 
 
-def check_puzzle_page(page, lineup, text):
-    title, *lines = filter(None, text.splitlines())
-    speeches = dict(re.findall(r"^(\w+): “(.*)”$", text, re.MULTILINE))
-    assert {name: suspect.speech for name, suspect in lineup.items()} == speeches, "wrong speaker"
-
-    # The page has the puzzle's words and no others, but for its masthead.
-    question, case_number = title.split(" Case ")
-    expected = [f"THE OFFICE CAKE MYSTERY · CASE {case_number}", question]
-    expected += [re.sub(r"^(\w+): “(.*)”$", r"\1 \2", line) for line in lines]
-    assert words_in(page, page.box) == " ".join(expected), "the page has other words"
+def culprit_in(text):
+    return text.splitlines()[-1].split()[0]
 
 
 def check_key_page(page, lineup, text):
@@ -86,7 +78,7 @@ def check_key_page(page, lineup, text):
         assert label.color == suspect.color, f"{name} has another color in the key"
 
     answer = only(page.panels).box
-    culprit = text.splitlines()[-1].split()[0]
+    culprit = culprit_in(text)
     assert words_in(page, answer) == text.splitlines()[-1], "the box doesn't have the answer"
     caught = only(filter(is_caught, page.pictures))
     assert answer.contains(caught.box), "the culprit isn't by the answer"
@@ -104,6 +96,13 @@ def check_key_page(page, lineup, text):
     assert len(page.pictures) == len(lineup) + 1, "the key has each face once, and the culprit's twice"
 
 
+def check(case):
+    lineup = read_lineup(case.puzzle_page)
+    said = {name: suspect.speech for name, suspect in lineup.items()}
+    assert said == case.speeches, "wrong speaker"
+    check_key_page(case.key_page, lineup, case.key_text)
+
+
 # All that's drawn on the puzzle's page, apart from words and the size of their bubbles.
 def scenery(page):
     pictures = [ElementTree.tostring(picture.element) for picture in page.pictures]
@@ -112,16 +111,13 @@ def scenery(page):
 
 
 # Returns whether the seed's puzzles have different culprits.
-def check(seed, suspects):
+def check_seed(seed, suspects):
     sceneries, culprits = [], set()
     for liars in range(1, suspects):
-        puzzle_page, key_page = draw(*recipe(seed, suspects, liars))
-        puzzle_text, key_text = run(*recipe(seed, suspects, liars), "--text").stdout.split("\f")
-        lineup = read_lineup(puzzle_page)
-        check_puzzle_page(puzzle_page, lineup, puzzle_text)
-        check_key_page(key_page, lineup, key_text)
-        sceneries.append(scenery(puzzle_page))
-        culprits.add(key_text.splitlines()[-1].split()[0])
+        case = make_case(*recipe(seed, suspects, liars))
+        check(case)
+        sceneries.append(scenery(case.puzzle_page))
+        culprits.add(culprit_in(case.key_text))
 
     # Another count of liars makes another puzzle for the same people, who have to look the same.
     assert all(each == sceneries[0] for each in sceneries), "the picture depends on the puzzle"
@@ -133,7 +129,7 @@ if __name__ == "__main__":
         changes_culprit = []
         for seed in SEEDS:
             try:
-                changes_culprit.append(check(seed, suspects))
+                changes_culprit.append(check_seed(seed, suspects))
             except AssertionError as error:
                 raise SystemExit(f"seed {seed} with {suspects} suspects: {error}")
 
