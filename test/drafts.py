@@ -8,7 +8,7 @@ from pathlib import Path
 import layout
 import pages
 import whos_who
-from drawing import make_case
+from drawing import case_number_in, make_case
 from program import SIZES, run
 
 NUMBERS = "none one two three four five six".split()
@@ -60,32 +60,51 @@ def check_refusal(words, code, error):
     assert not os.path.exists("refused")
 
 
-for cast in CASTS:
-    faces = {}
-    for suspects, liars in SIZES:
-        for seed, story in enumerate(STORIES):
-            drawn = check_pages(draft(story, cast[:suspects], liars), seed)
-            assert faces.setdefault(suspects, drawn) == drawn, "the same cast has other faces"
+def check_every_size_story_and_cast():
+    for cast in CASTS:
+        faces = {}
+        for suspects, liars in SIZES:
+            for seed, story in enumerate(STORIES):
+                drawn = check_pages(draft(story, cast[:suspects], liars), seed)
+                assert faces.setdefault(suspects, drawn) == drawn, "the same cast has other faces"
 
-check_pages(Path(__file__).with_name("draft-longest-key.txt").read_text(encoding="utf-8"), 0)
 
-# Five suspects share a section of the key.
-check_pages(draft("Gone.", CASTS[0], 1, ["I didn't eat it."] + ["Mohammadou ate it."] * 5), 0)
+def check_the_longest_key():
+    check_pages(Path(__file__).with_name("draft-longest-key.txt").read_text(encoding="utf-8"), 0)
 
-check_refusal(draft("Gone.", ["Al", "Bo", "cy"], 1), 2, "line 5")
-check_refusal(draft("Gone.", CASTS[1], 1, ["Al ate it."] * 6), 3, "nobody can be guilty")
-check_refusal(draft("Gone.", CASTS[1][:5] + ["W" * 12], 1), 2, "won’t fit")
 
-novel = draft(f"{ORDINARY_STORY}\n" * 5000, CASTS[0], 3)
-check_refusal(novel, 2, "won’t fit")
-text = run(*from_draft(novel), "--text").stdout
-assert text.count(ORDINARY_STORY) == 5000 and run(*from_draft(text), "--text").stdout == text
+def check_five_suspects_in_one_section():
+    check_pages(draft("Gone.", CASTS[0], 1, ["I didn't eat it."] + ["Mohammadou ate it."] * 5), 0)
 
-files = sorted(os.listdir())
-answer = whos_who.only(run(*from_draft(text), "--answer").stdout.splitlines())
-case_number, culprit = text.splitlines()[0].split()[-1], text.splitlines()[-1].split()[0]
-assert answer.startswith(f"Case {case_number}: {culprit} ate the cake. The three liars "), answer
-assert sorted(os.listdir()) == files, "--answer saved something"
+
+def check_refusals_save_nothing():
+    check_refusal(draft("Gone.", ["Al", "Bo", "cy"], 1), 2, "line 5")
+    check_refusal(draft("Gone.", CASTS[1], 1, ["Al ate it."] * 6), 3, "nobody can be guilty")
+    check_refusal(draft("Gone.", CASTS[1][:5] + ["W" * 12], 1), 2, "won’t fit")
+    check_refusal(novel(), 2, "won’t fit")
+
+
+# Returns a draft whose story is a megabyte long.
+def novel():
+    return draft(f"{ORDINARY_STORY}\n" * 5000, CASTS[0], 3)
+
+
+def text_of(words):
+    return run(*from_draft(words), "--text").stdout
+
+
+def check_a_novel_reads_back():
+    text = text_of(novel())
+    assert text.count(ORDINARY_STORY) == 5000 and text_of(text) == text
+
+
+def check_answering_a_novel_saves_nothing():
+    text = text_of(novel())
+    files = sorted(os.listdir())
+    answer = whos_who.only(run(*from_draft(text), "--answer").stdout.splitlines())
+    start = f"Case {case_number_in(text)}: {whos_who.culprit_in(text)} ate the cake. The three liars "
+    assert answer.startswith(start), answer
+    assert sorted(os.listdir()) == files, "--answer saved something"
 
 
 # This goes by the processor's time, which other scripts that are running don't add to.
@@ -94,7 +113,17 @@ def seconds_used():
     return usage.ru_utime + usage.ru_stime
 
 
-start = seconds_used()
-paradox = draft("Gone.", CASTS[1], 3, ["Al is lying.", "Zoë is telling the truth."])
-check_refusal(paradox, 3, "found no statements that work")
-assert seconds_used() - start < 5, "the search took too long to give up"
+def check_the_search_gives_up_in_time():
+    start = seconds_used()
+    paradox = draft("Gone.", CASTS[1], 3, ["Al is lying.", "Zoë is telling the truth."])
+    check_refusal(paradox, 3, "found no statements that work")
+    assert seconds_used() - start < 5, "the search took too long to give up"
+
+
+check_every_size_story_and_cast()
+check_the_longest_key()
+check_five_suspects_in_one_section()
+check_refusals_save_nothing()
+check_a_novel_reads_back()
+check_answering_a_novel_saves_nothing()
+check_the_search_gives_up_in_time()

@@ -129,8 +129,12 @@ def draw(*options):
     return [read_page(path) for path in run(*options).stdout.splitlines()]
 
 
+def case_number_in(text):
+    return text.splitlines()[0].split()[-1]
+
+
 # Makes the same case as pages and as text. `speeches` has each speaker's words in the text.
 def make_case(*options):
     puzzle_text, key_text = run(*options, "--text").stdout.split("\f")
-    number = puzzle_text.splitlines()[0].split()[-1]
-    return Case(number, dict(SPEECH.findall(puzzle_text)), *draw(*options), puzzle_text, key_text)
+    speeches = dict(SPEECH.findall(puzzle_text))
+    return Case(case_number_in(puzzle_text), speeches, *draw(*options), puzzle_text, key_text)
