@@ -92,9 +92,7 @@ fn read_passage(bytes: [u8]) -> Passage {
 }
 
 fn Passage.has_rule(self, except_line: Int) -> Bool {
-  // Looking backward saves going through a long story.
-  @lines.last_where(line => line.number != except_line and parse_rule(line.words) is not none)
-    is not none
+  @lines.any(line => line.number != except_line and rules.has(line.words))
 }
 
 fn without_title(lines: [Line]) -> [Line] {
@@ -113,20 +111,24 @@ fn is_case_number(words: Str) -> Bool {
 
 type Rule { suspect_count: SuspectCount, liar_count: LiarCount }
 
-fn parse_rule(words: Str) -> Rule? {
+// Each line of a long file may be looked up here, so the rules are worded just once.
+const rules: Map<Text, Rule> = rules_by_their_words()
+
+fn rules_by_their_words() -> Map<Text, Rule> {
+  var found = Map<Text, Rule>()
   for suspect_count in min_suspects..=max_suspects {
     for liar_count in 1..suspect_count {
-      if words == rule_for(suspect_count, liar_count) { return Rule { suspect_count, liar_count } }
+      found[rule_for(suspect_count, liar_count)] = Rule { suspect_count, liar_count }
     }
   }
 
-  none
+  found
 }
 
 // Returns the rule's place among the lines, too.
 fn find_rule(lines: [Line]) -> (Int, Rule) {
   for at, line in lines {
-    if parse_rule(line.words) is some(rule) { return (at, rule) }
+    if rules.get(line.words) is some(rule) { return (at, rule) }
   }
 
   advice = "has to be a line like “{rule_for(4, 2)}”"
@@ -147,7 +149,7 @@ fn parse_story(lines: [Line]) -> Text {
 
   // The story is printed as one line, which has to be read back as a story.
   story = lines.map(line => line.words).join(" ")
-  if parse_rule(story) is not none { fail Mistake { problem: "the story can’t be just a rule" } }
+  if rules.has(story) { fail Mistake { problem: "the story can’t be just a rule" } }
 
   story
 }
